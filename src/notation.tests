@@ -1,0 +1,34 @@
+fn read_sounds(text: Str) -> List<Sound> {
+  var cursor = Cursor(text, 1)
+  cursor.sounds()
+}
+
+type FewBeats = Int where 1 <= it <= 6
+
+test "a song reads back as it was written" (parts: List<(Mark, Pitch, FewBeats)>, is_spaced: Bool) {
+  sounds = parts.map(((mark, pitch, beats)) => Sound(mark, pitch, beats))
+  text = sounds.map(sound => sound.written()).join(if is_spaced { " " } else { "" })
+  expect read_sounds(text) == sounds
+}
+
+test "a bare mark is one beat at the middle pitch" {
+  expect read_sounds(`~ \2__ .`) == [Sound(:moan, 5, 1), Sound(:fall, 2, 3), Sound(:rest, 5, 1)]
+}
+
+test "a mistake in a song is pointed out" {
+  expect read_sounds("~ /0") fails Mistake {
+    column: 4,
+    message: "a pitch is one digit, from 1 to 9",
+    ..,
+  }
+
+  expect read_sounds("~12") fails Mistake {
+    column: 2,
+    message: "a pitch is one digit, from 1 to 9",
+    ..,
+  }
+
+  expect read_sounds(".3") fails Mistake { column: 2, message: "a rest has no pitch", .. }
+  expect read_sounds("~ é") fails Mistake { column: 3, .. }
+  expect read_sounds("~_3") fails Mistake { column: 3, .. }
+}
