@@ -1,4 +1,5 @@
-// Reads the marks that songs are written in.
+// Reads the marks that songs and habits are written in.
+import ./habit { Echo, Filter, Habit, Twist }
 import ./song { Mark, Pitch, Sound, middle_pitch }
 
 // Lines and columns count from 1, and a column counts characters.
@@ -71,4 +72,87 @@ pub fn Cursor.sounds(edit self) -> List<Sound> {
   }
 
   sounds
+}
+
+fn Cursor.filters(edit self) -> List<Filter> {
+  var filters = List<Filter>()
+  while filters.is_empty() or @upcoming() is not (none | some(')' | '>')) {
+    _ = @upcoming()
+    mark = @mark()
+    if mark is none and not @accept('?') { fail @expected(`a note to listen for: ~ / \ ! . or ?`) }
+    pitch = @pitch(mark == :rest)
+    filters.push(Filter { mark, pitch, min_beats: 1 + @holds() })
+  }
+
+  filters
+}
+
+fn Cursor.twists(edit self) -> List<Twist> {
+  var twists = List<Twist>()
+  while Twist.all.first_where(each => @peek() == each.symbol) is some(twist) {
+    twists.push(twist)
+    @at += 1
+  }
+
+  twists
+}
+
+// Returns the heard note that a mark on the right of `>` stands for, where none stands for `?`. The
+// second `/` on the right is the second `/` on the left, and so on until those run out and the last
+// one repeats. A mark that isn't on the left reshapes the note in its own place, or else the last.
+fn source_of(mark: Mark?, earlier_uses: Size, place: Size, filters: [Filter]) -> Size {
+  require filters.size > 0
+  claim result < filters.size
+
+  var source = min(place, filters.size - 1), seen = 0
+  for at, filter in filters {
+    if filter.mark == mark and seen <= earlier_uses {
+      source = at
+      seen += 1
+    }
+  }
+
+  source
+}
+
+fn Cursor.echoes(edit self, filters: [Filter]) -> List<Echo> {
+  var echoes = List<Echo>(), uses = Map<Char, Int>()
+  while @upcoming() is some(symbol) {
+    mark = @mark()
+    var source = 0
+    if mark is not none or @accept('?') {
+      source = source_of(mark, uses.get(symbol) else 0, echoes.size, filters)
+      uses.increment(symbol)
+    } else if symbol is 'a'..='z' {
+      source = Int(symbol) - Int('a')
+      if source >= filters.size {
+        heard = filters.size.with_noun("note", "notes")
+        fail @mistake("'{symbol}' is heard note {source + 1}, but this habit listens for {heard}")
+      }
+
+      @at += 1
+    } else {
+      fail @expected(`a note to sing: ~ / \ ! . ? or a letter`)
+    }
+
+    pitch = @pitch(mark == :rest)
+    echoes.push(Echo { source, mark, pitch, twists: @twists() })
+  }
+
+  echoes
+}
+
+// Reads the rest of the line as a habit, or returns none if it's blank.
+pub fn Cursor.habit(edit self) -> Habit? {
+  if @upcoming() is none { return none }
+  must_open_phrase = @accept('(')
+  filters = @filters()
+  must_close_phrase = @accept(')')
+  _ = @upcoming()
+  if not @accept('>') {
+    fail @expected("'>', and then what the island sings instead")
+  }
+
+  // allow(slow-guard): it runs once for each habit in the file.
+  Habit { filters, must_open_phrase, must_close_phrase, echoes: @echoes(filters) }
 }

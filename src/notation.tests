@@ -32,3 +32,24 @@ test "a mistake in a song is pointed out" {
   expect read_sounds("~ é") fails Mistake { column: 3, .. }
   expect read_sounds("~_3") fails Mistake { column: 3, .. }
 }
+
+fn read_habit(text: Str) -> Habit? {
+  var cursor = Cursor(text, 1)
+  cursor.habit()
+}
+
+test "a blank habit is no habit" { expect read_habit("  ") is none }
+
+test "a mistake in a habit is pointed out" {
+  expect read_habit("> /") fails Mistake { column: 1, .. }
+  expect read_habit("/ /") fails Mistake { column: 4, .. }
+  expect read_habit("/) / > /") fails Mistake { column: 4, .. }
+  expect read_habit("/+ > /") fails Mistake { column: 2, .. }
+  expect read_habit("/ > / > /") fails Mistake { column: 7, .. }
+  expect read_habit("/ > .3") fails Mistake { column: 6, .. }
+  expect read_habit("/ > a b") fails Mistake {
+    column: 7,
+    message: "'b' is heard note 2, but this habit listens for 1 note",
+    ..,
+  }
+}

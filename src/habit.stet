@@ -1,0 +1,133 @@
+// An island's one way of mishearing a song: when it hears this, it sings that.
+import ./song { Beats, Mark, Note, Pitch, Singer, Sound }
+
+// One note to listen for. With no mark, it accepts anything but a rest.
+pub data Filter { mark: Mark?, pitch: Pitch?, min_beats: Beats }
+
+pub fn Filter.accepts(self, sound: Sound) -> Bool {
+  is_right_mark = if @mark is some(mark) { sound.mark == mark } else { not sound.is_rest() }
+  is_right_mark and (@pitch is none or @pitch == sound.pitch) and sound.beats >= @min_beats
+}
+
+pub table Twist | symbol: Char {
+  higher        | '+'
+  lower         | '-'
+  upside_down   | '%'
+  longer        | '_'
+  clipped       | '\''
+}
+
+// A voice that's pushed past the top or the bottom of its range stays there.
+fn Twist.applied_to(self, sound: Sound) -> Sound {
+  match self {
+    :higher => Sound(sound.mark, min(sound.pitch + 1, 9), sound.beats)
+    :lower => Sound(sound.mark, max(sound.pitch - 1, 1), sound.beats)
+    :upside_down => sound.upside_down()
+    :longer => Sound { ..sound, beats: sound.beats + 1 }
+    :clipped => Sound { ..sound, beats: 1 }
+  }
+}
+
+// One note to sing. It starts as a copy of the heard note at `source`, counted from 0.
+pub data Echo { source: Size, mark: Mark?, pitch: Pitch?, twists: List<Twist> }
+
+fn Echo.of(self, heard: Sound) -> Sound {
+  var sound = Sound(@mark else heard.mark, @pitch else heard.pitch, heard.beats)
+  for twist in @twists { sound = twist.applied_to(sound) }
+  sound
+}
+
+// A phrase runs from one rest, or the start of the song, to the next rest or the end.
+pub data Habit {
+  filters: List<Filter>,
+  must_open_phrase: Bool,
+  must_close_phrase: Bool,
+  echoes: List<Echo>,
+} where filters.size > 0 and every echo in echoes { echo.source < filters.size }
+
+fn Habit.is_triggered(self, taught: [Note], at: Size) -> Bool {
+  claim if result { at + @filters.size <= taught.size }
+
+  end = at + @filters.size
+  if end > taught.size { return false }
+  if @must_open_phrase and at > 0 and not taught[at - 1].sound.is_rest() { return false }
+  if @must_close_phrase and end < taught.size and not taught[end].sound.is_rest() { return false }
+  for offset, filter in @filters {
+    if not filter.accepts(taught[at + offset].sound) { return false }
+  }
+
+  true
+}
+
+// Returns what the island sings in place of the notes that triggered its habit. A heard note keeps
+// its author if it comes through unchanged and in its place. Repeats and moved notes are the
+// island's own work.
+fn Habit.answer(self, heard: [Note], island: Singer) -> List<Note> {
+  require heard.size == @filters.size
+  claim result.size == @echoes.size
+  claim every place, note in result {
+    note.sound == @echoes[place].of(heard[@echoes[place].source].sound)
+  }
+
+  claim every note in result { note.author == island or heard.has(note) }
+
+  var sung = List<Note>(), first_unused = 0
+  for place, echo in @echoes {
+    sound = echo.of(heard[echo.source].sound)
+
+    // If notes are added or dropped, the places don't line up, and only their order can be kept.
+    replaced = if @echoes.size == heard.size { place } else { echo.source }
+    if replaced >= first_unused and heard[replaced].sound == sound {
+      sung.push(heard[replaced])
+      first_unused = replaced + 1
+    } else {
+      sung.push(Note { sound, author: island })
+    }
+  }
+
+  sung
+}
+
+// What the habit makes of the song from `at` on, whoever the notes' authors are.
+spec fn Habit.rewritten(self, taught: [Note], at: Int) -> [Sound] {
+  decreases taught.size - at
+
+  if at < 0 or at >= taught.size { return [] }
+  if not @is_triggered(taught, at) { return [taught[at].sound] + @rewritten(taught, at + 1) }
+  @echoes.map(echo => echo.of(taught[at + echo.source].sound))
+    + @rewritten(taught, at + @filters.size)
+}
+
+// Listens from left to right, and never to the same note twice. Returns none if the new version
+// would have more than `max_notes`, before it has used much more memory than that.
+pub fn Habit.mishear(self, taught: [Note], island: Singer, max_notes: Size) -> List<Note>? {
+  claim if result is some(version) { version.map(note => note.sound) == @rewritten(taught, 0) }
+
+  // A note is either the island's own, or just as it was taught, author and all.
+  claim if result is some(version) {
+    every note in version { note.author == island or taught.has(note) }
+  }
+
+  // A song with nothing to trigger the habit is passed on untouched.
+  claim if taught.size <= max_notes
+      and every at in 0..taught.size { not @is_triggered(taught, at) } {
+    result is some(version) and version == taught
+  }
+
+  var sung = List<Note>(), at = 0
+  while at < taught.size {
+    invariant sung.map(note => note.sound) + @rewritten(taught, at) == @rewritten(taught, 0)
+
+    if @is_triggered(taught, at) {
+      sung.append(@answer(taught[at..at + @filters.size], island))
+      at += @filters.size
+    } else {
+      sung.push(taught[at])
+      at += 1
+    }
+
+    if sung.size > max_notes { return none }
+  }
+
+  sung
+}

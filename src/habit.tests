@@ -1,0 +1,65 @@
+import ./notation { Cursor }
+
+fn misheard(habit_text: Str, song_text: Str, max_notes: Size = 1000) -> List<Note>? {
+  var habit_line = Cursor(habit_text, 1), song_line = Cursor(song_text, 1)
+  habit = habit_line.habit() else panic("the test gives a habit")
+  habit.mishear(song_line.sounds().map(sound => Note { sound, author: 0 }), 1, max_notes)
+}
+
+// Returns the new version, with the island's own notes in brackets.
+fn sung(habit_text: Str, song_text: Str) -> Text {
+  notes = misheard(habit_text, song_text) else panic("the test's song is short")
+  notes
+    .map(note => if note.author == 1 { "[{note.sound.written()}]" } else { note.sound.written() })
+    .join(" ")
+}
+
+test "the spec's two habits" {
+  expect sung("/ > / /", "~3 /4_ ! /7") == "~3 /4_ [/4_] !5 /7 [/7]"
+  expect sung("? ?) > a% b%", `~1 ~2 /3 . \7 ~9_`) == `~1 [~8] [\7] . [/3] [~1_]`
+}
+
+test "a habit listens for marks, pitches, lengths and phrases" {
+  expect sung("~3 > !", "~3 ~4 /3") == "[!3] ~4 /3"
+  expect sung("?_ > a'", "~1 ~2_ /3__ ._") == "~1 [~2] [/3] ._"
+  expect sung("(? > a+", "~1 ~1 . . ~1") == "[~2] ~1 . . [~2]"
+  expect sung("(? ?) > b", "~1 ~2 . ~1 ~2 ~3") == "~2 . ~1 ~2 ~3"
+  expect sung(". > !9", "~1 ._") == "~1 [!9_]"
+}
+
+test "no note is heard twice, and an island doesn't hear itself" {
+  expect sung("! ! > ~", "!1 !2 !3") == "[~1] !3"
+  expect sung("! > ! !", "!") == "!5 [!5]"
+}
+
+test "a mark on the right stands for the same mark on the left" {
+  expect sung("/ ! > / / !", "/2 !8") == "/2 [/2] !8"
+  expect sung("~ ~ > ! ~ ~ ~", "~2 ~8") == "[!2] ~2 ~8 [~8]"
+  expect sung("? ? > ? ?_", "~2 /8") == "~2 [/8_]"
+  expect sung("~ ~ > / ! !", "~2 ~8") == "[/2] [!8] [!8]"
+}
+
+test "twists apply in order, and stop at the ends of the voice" {
+  expect sung("? > a++%", "/1") == `[\7]`
+  expect sung("? > a%++", "/3") == `[\9]`
+  expect sung("? > a'_", "~1___") == "[~1_]"
+  expect sung("? > a--", "~2 ~1") == "[~1] ~1"
+}
+
+test "a note changes hands only if it's changed, repeated or moved" {
+  expect sung("? > a%", "~5 ~4") == "~5 [~6]"
+  expect sung("? ? ? > c b a", "~1 ~2 ~3") == "[~3] ~2 [~1]"
+  expect sung("? ? > b a", "~1 ~1") == "~1 ~1"
+  expect sung("? ? > a% b%", "~3 ~7") == "[~7] [~3]"
+  expect sung("~ > ! ~ !", "~4") == "[!4] ~4 [!4]"
+}
+
+test "a habit can drop notes, even all of them" {
+  expect sung("! >", "! ~ !") == "~5"
+  expect sung("? >", "! ~ !") == ""
+}
+
+test "a version that outgrows its room is refused" {
+  expect misheard("? > a a", "~ ~", 4) is not none
+  expect misheard("? > a a", "~ ~", 3) is none
+}
