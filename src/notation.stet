@@ -6,10 +6,10 @@ import ./song { Mark, Pitch, Sound, middle_pitch }
 pub data Mistake { line: Int, column: Int, message: Text }
 
 // The part of one line that's still to be read. Spaces between marks mean nothing.
-pub type Cursor { chars: List<Char>, line: Int, at: Size }
+pub type Cursor { chars: List<Char>, line: Int, first_column: Int, at: Size }
 
-pub fn Cursor.new(text: Str, line: Int) -> Cursor {
-  Cursor { chars: text.char_list(), line, at: 0 }
+pub fn Cursor.new(text: Str, line: Int, first_column: Int = 1) -> Cursor {
+  Cursor { chars: text.char_list(), line, first_column, at: 0 }
 }
 
 fn Cursor.peek(self) -> Char? { @chars.get(@at) }
@@ -27,7 +27,7 @@ fn Cursor.accept(edit self, char: Char) -> Bool {
 }
 
 fn Cursor.mistake(self, message: Str) -> Mistake {
-  Mistake { line: @line, column: @at + 1, message }
+  Mistake { line: @line, column: @first_column + @at, message }
 }
 
 fn Cursor.expected(self, wanted: Str) -> Mistake {

@@ -1,0 +1,66 @@
+// Reads a whole file: the humpback's song, and below it the islands from west to east.
+import unicode
+import ./habit { Habit }
+import ./notation { Cursor, Mistake }
+import ./song { Sound }
+
+pub data Island { name: Text, habit: Habit?, habit_as_written: Text }
+pub data Chart { song: List<Sound>, islands: List<Island> }
+
+// XML has no way to write the last two, and a name goes into the score.
+fn can_be_on_a_sign(char: Char) -> Bool {
+  not char.is_unsafe_to_print() and Int(char) is not (0xfffe | 0xffff)
+}
+
+fn read_island(label: Str, habit_text: Str, line: Int) -> Island {
+  name = unicode.trim(label)
+  if name.is_empty() {
+    fail Mistake { line, column: 1, message: "an island needs a name" }
+  }
+
+  if not name.char_list().all(can_be_on_a_sign) {
+    fail Mistake {
+      line,
+      column: 1,
+      message: "a name can't have a tab or a control character in it",
+    }
+  }
+
+  var cursor = Cursor(habit_text, line, first_column: label.char_count() + 2)
+  habit = cursor.habit()
+  Island { name, habit, habit_as_written: unicode.words(habit_text).join(" ") }
+}
+
+pub fn read(text: Str) -> Chart {
+  var song = List<Sound>(), islands = List<Island>(), names = Set<Text>()
+  for index, whole_line in text.trim_prefix("\u{feff}").lines() {
+    line = index + 1
+    (content, _) = whole_line.cut('#')
+    (label, after_colon) = content.cut(':')
+    if after_colon is some(habit_text) {
+      island = read_island(label, habit_text, line)
+      name_key = unicode.name_key(island.name)
+      if names.has(name_key) {
+        fail Mistake { line, column: 1, message: "there's already an island named {island.name}" }
+      }
+
+      names.add(name_key)
+      islands.push(island)
+    } else if islands.is_empty() {
+      var cursor = Cursor(content, line)
+      song.append(cursor.sounds())
+    } else if not unicode.trim(content).is_empty() {
+      fail Mistake { line, column: 1, message: "expected an island, as in 'Tonga: / > / /'" }
+    }
+  }
+
+  if song.all(sound => sound.is_rest()) {
+    fail Mistake {
+      line: 1,
+      column: 1,
+      message: "expected a song, such as '~3_ /5 ! !', above the islands",
+    }
+  }
+
+  Chart { song, islands }
+}
