@@ -1,0 +1,80 @@
+// Passes the song east, one island each season.
+import ./chart { Chart, Island }
+import ./song { Note, Singer, humpback }
+
+// A WAV file holds 4 GiB, which is a little more than this many beats, or 6.7 hours.
+pub const max_beats = 89_000
+
+// What one singer sings. A journey is a list of these, in which a Singer is an index.
+pub data Version { name: Text, habit_as_written: Text, notes: List<Note> }
+
+// A version that has lost all its notes still takes a beat of silence.
+pub fn Version.beats(self) -> Int { max(@notes.sum(note => note.sound.beats), 1) }
+
+pub data TooLong { name: Text }
+
+fn learn(island: Island, singer: Singer, taught: [Note]) -> List<Note>? {
+  habit = island.habit else return copy taught
+  habit.mishear(taught, singer, max_beats)
+}
+
+// Returns the humpback's version and then each island's.
+pub fn travel(chart: Chart) -> List<Version> {
+  claim if succeeds {
+    result.size == chart.islands.size + 1
+      and result[0].notes.map(note => note.sound) == chart.song
+      and every note in result[0].notes { note.author == humpback }
+  }
+
+  // Each island learns from its western neighbor.
+  claim if succeeds {
+    every west, island in chart.islands {
+      learn(island, west + 1, result[west].notes) == result[west + 1].notes
+    }
+  }
+
+  claim if succeeds {
+    every west, island in chart.islands {
+      if island.habit is none { result[west + 1].notes == result[west].notes }
+    }
+  }
+
+  // A note wears the color of this island, or else is the neighbor's note, color and all.
+  claim if succeeds {
+    every west in 0..chart.islands.size {
+      every note in result[west + 1].notes {
+        note.author == west + 1 or result[west].notes.has(note)
+      }
+    }
+  }
+
+  notes = chart.song.map(sound => Note { sound, author: humpback })
+  var versions: List<Version> = [Version { name: "Humpback", habit_as_written: "", notes }]
+  var total_beats = versions[0].beats()
+  if total_beats > max_beats { fail TooLong { name: versions[0].name } }
+  for west, island in chart.islands {
+    learned = learn(island, west + 1, versions[west].notes) else fail TooLong { name: island.name }
+    version = Version {
+      name: island.name,
+      habit_as_written: island.habit_as_written,
+      notes: learned,
+    }
+
+    total_beats += version.beats()
+    if total_beats > max_beats { fail TooLong { name: island.name } }
+    versions.push(version)
+  }
+
+  versions
+}
+
+// Returns a line for each version, in marks that can be pasted into another song.
+pub fn log_book(versions: [Version]) -> Text {
+  var lines = ""
+  for version in versions {
+    marks = if version.notes.is_empty() { "(silence)" } else { song.written(version.notes) }
+    lines.add("{version.name}: {marks}\n")
+  }
+
+  lines
+}

@@ -1,0 +1,33 @@
+test "mistakes pile up, and a note keeps its last changer as its author" {
+  versions = travel(chart.read("~3 /4 !2\nA: / > / /\nB:\nC: ?) > a%\nD: ~ > ~3"))
+  expect log_book(versions) == """
+    Humpback: ~3 /4 !2
+    A: ~3 /4 /4 !2
+    B: ~3 /4 /4 !2
+    C: ~3 /4 /4 !8
+    D: ~3 /4 /4 !8
+
+    """
+  expect versions[4].notes.map(note => note.author) == [0, 0, 1, 3]
+}
+
+test "a note that's changed back belongs to the island that changed it back" {
+  versions = travel(chart.read("/3\nA: ? > ?%\nB: ? > ?%"))
+  expect versions[2].notes == [Note { sound: versions[0].notes[0].sound, author: 2 }]
+}
+
+test "a song can die out" {
+  expect log_book(travel(chart.read("!\nA: ! >\nB: ? > a a")))
+    == "Humpback: !5\nA: (silence)\nB: (silence)\n"
+}
+
+test "a song that doubles forever is stopped at the island that overfills the WAV" {
+  var text = "~"
+  for number in 1..=100 { text.add("\n{number}: ? > a a") }
+  expect travel(chart.read(text)) fails TooLong { name: "16" }
+}
+
+test "the longest song fits, and one more beat doesn't" {
+  expect travel(chart.read("~" + "_".repeat(max_beats - 1))).size == 1
+  expect travel(chart.read("~" + "_".repeat(max_beats))) fails TooLong { name: "Humpback" }
+}
