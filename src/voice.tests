@@ -1,0 +1,52 @@
+import ./song { Mark, Pitch }
+
+fn perform(sounds: [Sound], author: Singer = 0) -> List<F64> {
+  notes = sounds.map(sound => Note { sound, author })
+  var voice = Voice(0), samples = List<F64>()
+  while voice.note < notes.size { samples.extend(voice.sing(notes)) }
+  samples
+}
+
+fn peak(samples: [F64]) -> F64 {
+  samples.map(sample => sample.abs()).max_by(size => size) else 0.0
+}
+
+// Returns the frequency of the period at which the samples from `at` on best repeat themselves.
+fn heard_hertz(samples: [F64], at: Int, shortest: Int, longest: Int) -> F64 {
+  var best = shortest, least = F64.infinity()
+  for period in shortest..longest {
+    var difference = 0.0
+    for i in at..at + 400 { difference += (samples[i] - samples[i + period]).abs() }
+    if difference < least {
+      best = period
+      least = difference
+    }
+  }
+
+  F64(frames_per_second) / F64(best)
+}
+
+test "a sound lasts its beats, and starts and ends in silence" (
+  mark: Mark,
+  pitch: Pitch,
+  author: u8,
+) {
+  samples = perform([Sound(mark, pitch, 2)], author)
+  expect samples.size == 2 * frames_per_beat
+  expect samples[0] == 0.0 and peak(samples.last_items(20)) < 0.002
+  expect if mark is :rest { peak(samples) == 0.0 } else { 0.4 < peak(samples) < 1.5 }
+}
+
+test "a rise on 3 climbs from B to A, and a fall comes back" {
+  samples = perform([Sound(:rise, 3, 8), Sound(:fall, 3, 8)])
+  expect heard_hertz(samples, 2000, 190, 390).is_near(123.5, 1.5)
+  expect heard_hertz(samples, 92_000, 190, 390).is_near(220.0, 1.5)
+  expect heard_hertz(samples, 98_000, 190, 390).is_near(220.0, 1.5)
+  expect heard_hertz(samples, 188_000, 190, 390).is_near(123.5, 1.5)
+}
+
+test "a held click clicks once on each beat" {
+  for beat in perform([Sound(:click, 5, 3)]).chunks(frames_per_beat) {
+    expect peak(beat[..500]) > 0.4 and peak(beat[6000..]) < 0.01
+  }
+}
