@@ -4,16 +4,28 @@ import system
 import ./chart
 import ./journey
 import ./notation
+import ./recording
 
 // Sends a whale song east along a chain of islands, each of which mishears it in its own way.
 data Options {
-  song: cli.File,  // the song's marks, and below them a line for each island
+  song: cli.File,    // the song's marks, and below them a line for each island
+  folder: cli.File,  // where to save journey.wav
 }
 
-Options is cli.Cli { song as "SONG" }
+Options is cli.Cli { song as "SONG", folder as "FOLDER" }
+
+data WouldOverwriteSong {}
+
+fn save(versions: [journey.Version], song: Path, folder: Path) {
+  sound: Path = "{folder}/journey.wav"
+  if io.is_same_file(song, sound) { fail WouldOverwriteSong {} }
+  io.make_folders(folder)
+  io.save_with(sound, add => recording.write(versions, add))
+}
 
 fn run(options: Options) {
   versions = journey.travel(chart.read(io.read_text(options.song.path())))
+  save(versions, options.song.path(), options.folder.path())
   io.write_stdout(journey.log_book(versions))
 }
 
@@ -29,6 +41,7 @@ fn main() -> u8 {
         report(1, "{options.song.text()}:{mistake.line}:{mistake.column}: {mistake.message}")
       journey.TooLong(too_long) =>
         report(1, "at {too_long.name}, the journey outgrows the 6.7 hours that a WAV file can hold")
+      WouldOverwriteSong(_) => report(2, "saving in that folder would overwrite the song")
       io.Error(error) => report(2, "{error}")
     }
   }

@@ -1,19 +1,21 @@
 // These tests run the real main on a simulated machine.
-import server/scenarios { CommandResult, run_command }
+import server/scenarios { CommandResult, read_file, read_file_bytes, run_command, write_file }
+import ./listening
 
 fn with_song(text: Str, scene: fn()) {
   scenarios.run(main, autostart: false, files: [("song", text)], scene)
 }
 
-test "each version is printed" with scenarios {
+test "each version is printed, and the journey is saved" with scenarios {
   with_song("/3\nTonga: / > / /", () => {
-    expect run_command("song") == CommandResult { stdout: "Humpback: /3\nTonga: /3 /3\n" }
+    expect run_command("song out") == CommandResult { stdout: "Humpback: /3\nTonga: /3 /3\n" }
+    expect read_file_bytes("out/journey.wav") == listening.record("/3\nTonga: / > / /")
   })
 }
 
 test "a mistake is reported with its place" with scenarios {
   with_song("/3\nTonga: / /", () => {
-    expect run_command("song") == CommandResult {
+    expect run_command("song out") == CommandResult {
       exit_code: 1,
       stderr: "whalesong: song:2:11: expected '>', and then what the island sings instead, but found the end of the line\n",
     }
@@ -22,7 +24,7 @@ test "a mistake is reported with its place" with scenarios {
 
 test "a journey that's too long is refused" with scenarios {
   with_song("~{"_".repeat(50_000)}\nTonga:", () => {
-    expect run_command("song") == CommandResult {
+    expect run_command("song out") == CommandResult {
       exit_code: 1,
       stderr: "whalesong: at Tonga, the journey outgrows the 6.7 hours that a WAV file can hold\n",
     }
@@ -31,7 +33,20 @@ test "a journey that's too long is refused" with scenarios {
 
 test "a missing song is reported" with scenarios {
   with_song("", () => {
-    expect run_command("other")
+    expect run_command("other out")
       == CommandResult { exit_code: 2, stderr: "whalesong: \"other\": no such file or folder\n" }
+  })
+}
+
+test "the song is never overwritten" with scenarios {
+  with_song("", () => {
+    name = "journey.wav"
+    write_file(name, "~")
+    expect run_command("{name} .") == CommandResult {
+      exit_code: 2,
+      stderr: "whalesong: saving in that folder would overwrite the song\n",
+    }
+
+    expect read_file(name) == "~"
   })
 }
