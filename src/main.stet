@@ -5,11 +5,12 @@ import ./chart
 import ./journey
 import ./notation
 import ./recording
+import ./score
 
 // Sends a whale song east along a chain of islands, each of which mishears it in its own way.
 data Options {
   song: cli.File,    // the song's marks, and below them a line for each island
-  folder: cli.File,  // where to save journey.wav
+  folder: cli.File,  // where to save score.svg and journey.wav
 }
 
 Options is cli.Cli { song as "SONG", folder as "FOLDER" }
@@ -18,9 +19,16 @@ data WouldOverwriteSong {}
 
 fn save(versions: [journey.Version], song: Path, folder: Path) {
   sound: Path = "{folder}/journey.wav"
-  if io.is_same_file(song, sound) { fail WouldOverwriteSong {} }
+  picture: Path = "{folder}/score.svg"
+  if io.is_same_file(song, sound) or io.is_same_file(song, picture) { fail WouldOverwriteSong {} }
   io.make_folders(folder)
+
+  // A score must never lie beside another song's recording, even if this run is cut short or
+  // another is saving too. So runs take turns, and the old score goes before the recording changes.
+  _lock = io.lock("{folder}/")
+  io.remove(picture)
   io.save_with(sound, add => recording.write(versions, add))
+  io.save(picture, score.draw(versions))
 }
 
 fn run(options: Options) {

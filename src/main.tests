@@ -1,6 +1,9 @@
 // These tests run the real main on a simulated machine.
-import server/scenarios { CommandResult, read_file, read_file_bytes, run_command, write_file }
+import server/scenarios {
+  CommandResult, check_concurrent, read_file, read_file_bytes, run_command, write_file,
+}
 import ./listening
+import ./looking
 
 fn with_song(text: Str, scene: fn()) {
   scenarios.run(main, autostart: false, files: [("song", text)], scene)
@@ -10,6 +13,7 @@ test "each version is printed, and the journey is saved" with scenarios {
   with_song("/3\nTonga: / > / /", () => {
     expect run_command("song out") == CommandResult { stdout: "Humpback: /3\nTonga: /3 /3\n" }
     expect read_file_bytes("out/journey.wav") == listening.record("/3\nTonga: / > / /")
+    expect read_file("out/score.svg") == looking.draw("/3\nTonga: / > / /")
   })
 }
 
@@ -40,7 +44,7 @@ test "a missing song is reported" with scenarios {
 
 test "the song is never overwritten" with scenarios {
   with_song("", () => {
-    name = "journey.wav"
+    name = each("journey.wav", "score.svg")
     write_file(name, "~")
     expect run_command("{name} .") == CommandResult {
       exit_code: 2,
@@ -48,5 +52,12 @@ test "the song is never overwritten" with scenarios {
     }
 
     expect read_file(name) == "~"
+  })
+}
+
+test "two runs into one folder leave one song's score and recording" with scenarios {
+  with_song("/3", () => {
+    write_file("other", "!7")
+    check_concurrent("song out", "other out")
   })
 }
