@@ -31,3 +31,11 @@ test "the longest song fits, and one more beat doesn't" {
   expect travel(chart.read("~" + "_".repeat(max_beats - 1))).size == 1
   expect travel(chart.read("~" + "_".repeat(max_beats))) fails TooLong { name: "Humpback" }
 }
+
+const pacific: Str = embed "../examples/pacific.song"
+
+test "the example ends with none of the humpback's sounds, and one from every island with a habit" {
+  versions = travel(chart.read(pacific))
+  sounds = versions[versions.size - 1].notes.filter(note => not note.sound.is_rest())
+  expect Set.of(sounds.map(note => note.author)) == Set.of([1, 2, 4, 5, 6, 7])
+}

@@ -8,7 +8,7 @@ pub data Point { x: F64, y: F64 }
 
 // The points of a click are the centers of its diamonds.
 pub data Tube { mark: Text, color: Text, points: List<Point> }
-pub data Sign { color: Text, id: Text, tubes: List<Tube> }
+pub data Sign { color: Text, id: Text, reflection: Text?, tubes: List<Tube> }
 
 pub fn draw(text: Str) -> Text { score.draw(journey.travel(chart.read(text))) }
 
@@ -23,13 +23,19 @@ fn points(path: Str) -> List<Point> {
 }
 
 pub fn signs(svg: Str) -> List<Sign> {
-  var found = List<Sign>(), color = ""
+  var found = List<Sign>(), color = "", reflection: Text? = none
   for token in html.tokens(svg) {
     :start(tag) = token else continue
     class = tag.get("class") else continue
     match class {
-      "name" => color = attribute(tag, "stroke")
-      "tubes" => found.push(Sign { color, id: attribute(tag, "id"), tubes: [] })
+      "reflection" => reflection = attribute(tag, "href")
+      "whale" | "name" => color = attribute(tag, "stroke")
+      "tubes" => found.push(Sign {
+        color,
+        id: attribute(tag, "id"),
+        reflection: reflection.take(),
+        tubes: [],
+      })
       "moan" | "rise" | "fall" | "click" | "rest" => found[found.size - 1].tubes.push(Tube {
         mark: class,
         color: attribute(tag, "stroke"),

@@ -1,20 +1,26 @@
-// Lays out the picture: the humpback's tune at the top, and then a sign for each island, each one
-// further east than the last.
+// Lays out the picture: the humpback's tune at the top, and then a sign for each island, which
+// stands as far to the right as its version is heard, where there's room.
 import markup
 import ./journey { Version }
 import ./palette { Color }
-import ./song { Singer }
+import ./song { Singer, humpback }
+import ./street { puddle_depth }
 import ./timeline
 import ./tubes
 
 const neon: Html = embed "neon.html"
+const whale_sign: Html = embed "whale.html"
 
 const usual_width = 1600.0  // A song that would be cramped in this gets a wider picture.
 const margin = 70.0
 const padding = 36.0  // inside a sign, to each side of its tubes
 const label_height = 62.0
 const sign_height = label_height + 2.0 * tubes.reach + 24.0
-const row_height = sign_height + 190.0
+const post_height = 22.0
+const row_height = sign_height + post_height + puddle_depth + 50.0
+const masthead_height = 450.0
+const whale_width = 360.0
+const foreshortening = 0.62  // A puddle is seen at a slant.
 
 // All signs share one scale, so that a song that has grown looks it.
 data Layout { versions: [Version], colors: List<Color>, beat_width: F64 }
@@ -25,9 +31,13 @@ fn Layout.new(versions: [Version]) -> Layout {
   Layout { versions, colors: palette.colors(versions.size), beat_width }
 }
 
+fn habit_label(version: Version) -> Str {
+  if version.habit_as_written.is_empty() { "no habit" } else { version.habit_as_written }
+}
+
 // The viewer picks the font, so this allows for a wide one.
 fn label_width(version: Version) -> F64 {
-  var width = 40.0 + 12.5 * F64(version.habit_as_written.char_count())
+  var width = 40.0 + 12.5 * F64(habit_label(version).char_count())
   for char in version.name.chars {
     width += if Int(char) < 0x2e80 { 27.0 } else { 40.0 }
   }
@@ -35,9 +45,12 @@ fn label_width(version: Version) -> F64 {
   width
 }
 
-fn Layout.sign_width(self, singer: Singer) -> F64 {
-  version = @versions[singer]
-  max(F64(version.beats()) * @beat_width, label_width(version)) + 2.0 * padding
+fn Layout.tune_width(self, singer: Singer) -> F64 { F64(@versions[singer].beats()) * @beat_width }
+
+// A sign is as wide as its puddle, so it needs room for the version before its own too.
+fn Layout.sign_width(self, island: Singer) -> F64 {
+  tunes = max(@tune_width(island), @tune_width(island - 1))
+  max(tunes, label_width(@versions[island])) + 2.0 * padding
 }
 
 // The empty rectangle gives the glow room, however flat or short the tune is.
@@ -45,46 +58,84 @@ fn Layout.tune(self, singer: Singer) -> Html {
   version = @versions[singer]
   """
     <g filter="url(#glow)">
-    <rect x="-40" y="{-tubes.reach}" width="{F64(version.beats()) * @beat_width + 80.0}" height="{2.0 * tubes.reach}" fill="none"/>
+    <rect x="-40" y="{-tubes.reach}" width="{@tune_width(singer) + 80.0}" height="{2.0 * tubes.reach}" fill="none"/>
     <g id="version-{singer}" class="tubes">
     {tubes.bend(version.notes, @beat_width, @colors)}</g></g>
     """
 }
 
-fn Layout.sign(self, singer: Singer) -> Html {
-  version = @versions[singer]
-  color = @colors[singer].hex()
-  width = @sign_width(singer)
+fn Layout.masthead(self) -> Html {
   """
-    <rect width="{width}" height="{sign_height}" rx="22" fill="#07080e"/>
     <g filter="url(#glow)">
-    <rect class="frame" width="{width}" height="{sign_height}" rx="22" fill="none" stroke="{color}" stroke-width="2.5"/>
+    <rect y="20" width="900" height="140" fill="none"/>
+    <text class="name title" x="{margin}" y="116" stroke="#ff3d9a">How the Song Travels</text>
+    </g>
+    <text class="caption" x="{margin}" y="156">Each note wears the color of whoever last changed it. Each puddle shows what its island was taught.</text>
+    <g transform="translate({margin + 10.0} 300)">{whale_sign}</g>
+    <g transform="translate({margin + whale_width} 300)">{@tune(humpback)}</g>
+    """
+}
+
+fn Layout.sign(self, island: Singer) -> Html {
+  version = @versions[island]
+  color = @colors[island].hex()
+  width = @sign_width(island)
+  """
+    <path d="M50 {sign_height}v{post_height + 8.0}M{width - 50.0} {sign_height}v{post_height + 8.0}" stroke="#1c2233" stroke-width="8"/>
+    <rect width="{width}" height="{sign_height}" rx="22" fill="#06070c" opacity="0.88"/>
+    <g filter="url(#glow)">
+    <rect width="{width}" height="{sign_height}" rx="22" fill="none" stroke="{color}" stroke-width="2.5"/>
     <text class="name" x="{padding}" y="48" stroke="{color}">{version.name}</text>
     </g>
-    <text class="habit" x="{width - padding}" y="44" fill="{color}">{version.habit_as_written}</text>
-    <g transform="translate({padding} {label_height + tubes.reach})">{@tune(singer)}</g>
+    <text class="habit" x="{width - padding}" y="44" fill="{color}">{habit_label(version)}</text>
+    <g transform="translate({padding} {label_height + tubes.reach})">{@tune(island)}</g>
+    """
+}
+
+// The reflection is the western neighbor's own tubes, used again, so the two can't differ.
+fn Layout.puddle(self, island: Singer) -> Html {
+  color = @colors[island].hex()
+  width = @sign_width(island)
+  """
+    <path d="{street.shore(width, island)}" fill="#010205" stroke="{color}" stroke-opacity="0.22" stroke-width="1.5"/>
+    <g filter="url(#ripple)" opacity="0.85">
+    <rect width="{width}" height="{puddle_depth}" fill="none"/>
+    <ellipse cx="{width / 2.0}" cy="{puddle_depth * 0.4}" rx="{width / 2.0}" ry="{puddle_depth * 0.36}" fill="{color}" opacity="0.035"/>
+    <use class="reflection" href="#version-{island - 1}" transform="translate({padding} {puddle_depth / 2.0}) scale(1 {-foreshortening})"/>
+    </g>
+    """
+}
+
+fn Layout.row(self, island: Singer, picture_width: F64) -> Html {
+  width = @sign_width(island)
+  slack = picture_width - 2.0 * margin - width
+  x = margin + (slack * timeline.eastness(island, @versions.size)).round()
+  ground = sign_height + post_height
+  """
+    <g transform="translate(0 {masthead_height + F64(island - 1) * row_height})">
+    <rect x="{x}" y="{ground - 50.0}" width="{width}" height="{puddle_depth + 40.0}" fill="{@colors[island].hex()}" opacity="0.17" filter="url(#spill)"/>
+    {street.streaks(picture_width, row_height, island)}
+    <g transform="translate({x} {ground})">{@puddle(island)}</g>
+    <g transform="translate({x} 0)">{@sign(island)}</g>
+    </g>
+
     """
 }
 
 pub fn draw(versions: [Version]) -> Text {
   layout = Layout(versions)
-  var width = usual_width
-  for singer in 0..versions.size { width = max(width, layout.sign_width(singer) + 2.0 * margin) }
-  height = margin + F64(versions.size) * row_height
+  var width = max(usual_width, whale_width + layout.tune_width(humpback) + 2.0 * margin)
+  for island in 1..versions.size { width = max(width, layout.sign_width(island) + 2.0 * margin) }
+  height = masthead_height + F64(versions.size - 1) * row_height
 
   var rows = List<Html>()
-  for singer in 0..versions.size {
-    slack = width - 2.0 * margin - layout.sign_width(singer)
-    x = margin + (slack * timeline.eastness(singer, versions.size)).round()
-    y = margin + F64(singer) * row_height
-    rows.push("<g transform='translate({x} {y})'>\n{layout.sign(singer)}</g>\n")
-  }
-
+  for island in 1..versions.size { rows.push(layout.row(island, width)) }
   picture: Html = """
     <svg xmlns="http://www.w3.org/2000/svg" viewBox="0 0 {width} {height}" width="{width}" height="{height}">
     <title>How the Song Travels</title>
     <defs>{neon}</defs>
-    <rect width="{width}" height="{height}" fill="#030408"/>
+    <rect width="{width}" height="{height}" fill="#06080f"/>
+    {layout.masthead()}
     {rows}</svg>
 
     """

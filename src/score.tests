@@ -20,3 +20,10 @@ test "a name can't break out of its sign" {
   svg = looking.draw("~\n<b>&\"é: ~ > ~'")
   expect svg.contains("&lt;b&gt;&amp;") and not svg.contains("<b>")
 }
+
+test "each puddle reflects the version that its island was taught" {
+  all = signs(looking.draw("/\nA: / > / /\nB:\nC: / >\nD:"))
+  expect all.size == 5 and Set.of(all.map(sign => sign.id)).size == 5
+  expect all[0].reflection is none
+  for island in 1..all.size { expect all[island].reflection == "#{all[island - 1].id}" }
+}
