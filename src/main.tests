@@ -61,3 +61,18 @@ test "two runs into one folder leave one song's score and recording" with scenar
     check_concurrent("song out", "other out")
   })
 }
+
+test "whatever fails, a score never lies beside another song's recording" with scenarios {
+  with_song("/3", () => {
+    write_file("other", "!7")
+    expect run_command("other out").exit_code == 0
+    outcome = simulate(() => run_command("song out"))
+    picture = read_file("out/score.svg")
+    if outcome.exit_code == 0 { expect picture == looking.draw("/3") }
+    if picture is not none {
+      text = if picture == looking.draw("/3") { "/3" } else { "!7" }
+      expect picture == looking.draw(text)
+      expect read_file_bytes("out/journey.wav") == listening.record(text)
+    }
+  })
+}

@@ -1,0 +1,43 @@
+#!/usr/bin/env python3
+"""Runs the built program, and opens what it saves with Python's own WAV and XML readers."""
+import os
+import subprocess
+import wave
+from pathlib import Path
+from xml.etree import ElementTree
+
+SVG = "{http://www.w3.org/2000/svg}"
+EXAMPLE = Path(__file__).resolve().parent.parent / "examples" / "pacific.song"
+
+
+def run(text):
+    Path("song").write_text(text, encoding="utf-8")
+    return subprocess.run([os.environ["PROGRAM"], "song", "out"], capture_output=True, encoding="utf-8")
+
+
+def travel(text):
+    """Returns the islands' names in the score, and the recording's length in seconds."""
+    result = run(text)
+    assert (result.returncode, result.stderr) == (0, ""), result
+    with wave.open("out/journey.wav") as sound:
+        assert (sound.getnchannels(), sound.getsampwidth(), sound.getframerate()) == (2, 2, 44100)
+        assert os.path.getsize("out/journey.wav") == 44 + 4 * sound.getnframes()
+        seconds = sound.getnframes() / 44100
+    labels = ElementTree.parse("out/score.svg").iter(SVG + "text")
+    return [label.text for label in labels if label.get("class") == "name"], seconds
+
+
+names, seconds = travel(EXAMPLE.read_text(encoding="utf-8"))
+assert names == ["Grande Terre", "Tonga", "Samoa", "Niue", "Rarotonga", "Moorea", "Rapa Nui"], names
+assert 30 < seconds < 40, seconds
+
+odd = ["<Vavaʻu> & \"co\"", "]]>", "小笠原 🐋"]
+assert travel("~\n" + "".join(f"{name}: ?_ > a'%\n" for name in odd))[0] == odd
+assert travel("~")[0] == []
+assert len(travel("/ !\n" + "".join(f"{n}: ? ? > b+ a%\n" for n in range(500)))[0]) == 500
+
+# A runaway habit is refused, and the last journey is left as it was.
+before = Path("out/score.svg").read_bytes()
+result = run("~\n" + "".join(f"{n}: ? > {'a' * 50_000}\n" for n in range(9)))
+assert result.returncode == 1 and "at 1, the journey outgrows" in result.stderr, result
+assert Path("out/score.svg").read_bytes() == before
