@@ -20,6 +20,7 @@ const post_height = 22.0
 const row_height = sign_height + post_height + puddle_depth + 50.0
 const masthead_height = 450.0
 const whale_width = 360.0
+const streak_patterns = 5    // Rows share these, or streaks would be most of a long chain's file.
 const foreshortening = 0.62  // A puddle is seen at a slant.
 
 // All signs share one scale, so that a song that has grown looks it.
@@ -114,7 +115,7 @@ fn Layout.row(self, island: Singer, picture_width: F64) -> Html {
   """
     <g transform="translate(0 {masthead_height + F64(island - 1) * row_height})">
     <rect x="{x}" y="{ground - 50.0}" width="{width}" height="{puddle_depth + 40.0}" fill="{@colors[island].hex()}" opacity="0.17" filter="url(#spill)"/>
-    {street.streaks(picture_width, row_height, island)}
+    <use href="#streaks-{island % streak_patterns}"/>
     <g transform="translate({x} {ground})">{@puddle(island)}</g>
     <g transform="translate({x} 0)">{@sign(island)}</g>
     </g>
@@ -128,12 +129,16 @@ pub fn draw(versions: [Version]) -> Text {
   for island in 1..versions.size { width = max(width, layout.sign_width(island) + 2.0 * margin) }
   height = masthead_height + F64(versions.size - 1) * row_height
 
-  var rows = List<Html>()
+  var streaks = List<Html>(), rows = List<Html>()
+  for pattern in 0..streak_patterns {
+    streaks.push("<g id='streaks-{pattern}'>{street.streaks(width, row_height, pattern)}</g>\n")
+  }
+
   for island in 1..versions.size { rows.push(layout.row(island, width)) }
   picture: Html = """
     <svg xmlns="http://www.w3.org/2000/svg" viewBox="0 0 {width} {height}" width="{width}" height="{height}">
     <title>How the Song Travels</title>
-    <defs>{neon}</defs>
+    <defs>{neon}{streaks}</defs>
     <rect width="{width}" height="{height}" fill="#06080f"/>
     {layout.masthead()}
     {rows}</svg>
