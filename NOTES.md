@@ -15,3 +15,19 @@
 4. Each island learns from its western neighbor, mistakes included, and its puddle shows that version.
 5. The tune crosses from my left ear to my right, and each version overlaps the last.
 6. A mistake in my file is pointed out and never guessed at, and my file is never overwritten.
+
+## Other rules
+- The same file always gives the same score and recording, and adding an island at the end changes
+  no earlier island's color.
+- A song needs at least one sound. It needs no islands, and then it's heard in both ears.
+- Two islands can't share a name, whatever its case. A name can't hold `:`, `#` or a control character.
+- A note that a habit leaves sounding the same, in the same place, keeps its color. If the habit adds
+  or drops notes, a heard note's first unchanged copy keeps its color, unless it's out of order.
+- A note also keeps the accent of whoever last changed it, which alters its tone and not its pitch.
+- Pitches are a pentatonic scale around 220 Hz, and a beat is 0.27 s. A whoop sweeps from two steps
+  on one side of its pitch to two on the other.
+- Two versions overlap by a third of the shorter one, rounded down to whole beats, or by half a beat
+  if that's none.
+- Rests before a version's first sound and after its last are drawn, but take no time in the
+  recording. A version with no sound is one beat of silence, and its island still has a sign.
+- A run that's cut short while saving may leave a recording with no score.
