@@ -116,6 +116,7 @@ pub fn Habit.mishear(self, taught: [Note], island: Singer, max_notes: Size) -> L
 
   var sung = List<Note>(), at = 0
   while at < taught.size {
+    // What has been sung, and what the rest will become, always make up the whole new version.
     invariant sung.map(note => note.sound) + @rewritten(taught, at) == @rewritten(taught, 0)
 
     if @is_triggered(taught, at) {

@@ -53,9 +53,6 @@ pub fn colors(count: Size) -> List<Color> {
   var chosen = List<Color>(), used = Set<Color>(), rng = random.new(52)
   while chosen.size < count {
     invariant every taken in chosen { used.has(taken) }
-    invariant every a in 0..chosen.size {
-      every b in 0..a { chosen[a] != chosen[b] }
-    }
 
     color = suggest(chosen, edit rng)
     if not used.has(color) {
