@@ -1,5 +1,4 @@
 // Turns one singer's notes into samples, a little at a time, since a note may last for hours.
-import arrays
 import math { pi, tau }
 import ./contour
 import ./song { Note, Singer, Sound }
@@ -45,7 +44,8 @@ fn harmonics(note: Note, frame: Int, progress: F64) -> [F64; harmonic_count] {
     total += weights[index]
   }
 
-  arrays.map(weights, weight => weight / total)
+  for edit weight in weights { weight /= total }
+  weights
 }
 
 fn fade(progress: F64) -> F64 {
