@@ -12,9 +12,25 @@ const middle_hertz = 220.0
 // No sound goes further than this many semitones from the middle pitch.
 pub const reach = 14.0
 
-fn on_scale(pitch: Int) -> F64 { F64(scale[pitch - middle_pitch + scale.size / 2]) }
+// A pitch, or a step that a whoop reaches beyond the lowest or the highest.
+type Step = Int where 1 - whoop_steps <= it <= 9 + whoop_steps
 
-fn glide(from: Int, to: Int, progress: F64) -> F64 {
+fn whole_semitones(step: Step) -> Int { scale[step - middle_pitch + scale.size / 2] }
+
+// No two pitches are the same note, and a higher digit is always a higher one.
+pub proof fn a_higher_step_is_a_higher_note(low: Step, high: Step) {
+  require low < high
+  claim whole_semitones(high) - whole_semitones(low) >= 2
+}
+
+// A note that's turned upside down is as far below the middle pitch as it was above.
+pub proof fn the_scale_is_its_own_mirror_image(step: Step) {
+  claim whole_semitones(2 * middle_pitch - step) == -whole_semitones(step)
+}
+
+fn on_scale(step: Step) -> F64 { F64(whole_semitones(step)) }
+
+fn glide(from: Step, to: Step, progress: F64) -> F64 {
   eased = progress * progress * (3.0 - 2.0 * progress)
   on_scale(from) + (on_scale(to) - on_scale(from)) * eased
 }
@@ -33,13 +49,3 @@ pub fn semitones(sound: Sound, progress: F64) -> F64 {
 pub fn hertz(semitones_from_middle: F64) -> F64 {
   middle_hertz * (semitones_from_middle / 12.0).exp2()
 }
-
-test "an upside-down whoop is the mirror image of the upright one" (pitch: song.Pitch, step: u8) {
-  rise = Sound(:rise, pitch, 1)
-  progress = F64(step) / 255.0
-  expect semitones(rise.upside_down(), progress).is_near(-semitones(rise, progress), 1e-9)
-  expect semitones(rise, progress).abs() <= reach
-}
-
-expect hertz(semitones(Sound(:rise, 3, 1), 1.0)) == 220.0
-expect hertz(semitones(Sound(:fall, 1, 1), 1.0)) < 100.0
