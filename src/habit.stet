@@ -59,26 +59,75 @@ fn Habit.is_triggered(self, taught: [Note], at: Size) -> Bool {
   true
 }
 
+// The heard note that the echo at `place` takes over from.
+spec fn Habit.counterpart(self, place: Int) -> Int {
+  require 0 <= place < @echoes.size
+  claim 0 <= result < @filters.size
+
+  if @echoes.size == @filters.size { place } else { @echoes[place].source }
+}
+
+// Whether the echo at `place` sounds just as its counterpart did, in the stretch that starts at
+// `at`.
+spec fn Habit.is_unchanged(self, taught: [Note], at: Int, place: Int) -> Bool {
+  require 0 <= at and at + @filters.size <= taught.size and 0 <= place < @echoes.size
+
+  echo = @echoes[place]
+  echo.of(taught[at + echo.source].sound) == taught[at + @counterpart(place)].sound
+}
+
+// An unchanged note is the island's own work if it, or a note after it, has been sung already.
+spec fn Habit.is_kept(self, taught: [Note], at: Int, place: Int) -> Bool {
+  require 0 <= at and at + @filters.size <= taught.size and 0 <= place < @echoes.size
+
+  @is_unchanged(taught, at, place) and every earlier in 0..place {
+    if @is_unchanged(taught, at, earlier) { @counterpart(earlier) < @counterpart(place) }
+  }
+}
+
+// The note, author and all, that's sung at `place` in answer to the stretch that starts at `at`.
+spec fn Habit.echoed(self, taught: [Note], at: Int, place: Int, island: Singer) -> Note {
+  require 0 <= at and at + @filters.size <= taught.size and 0 <= place < @echoes.size
+
+  if @is_kept(taught, at, place) { return taught[at + @counterpart(place)] }
+  echo = @echoes[place]
+  Note { sound: echo.of(taught[at + echo.source].sound), author: island }
+}
+
 // Returns what the island sings in place of the notes that triggered its habit. A heard note keeps
 // its author if it comes through unchanged and in its place. Repeats and moved notes are the
 // island's own work.
-fn Habit.answer(self, heard: [Note], island: Singer) -> List<Note> {
-  require heard.size == @filters.size
+fn Habit.answer(self, taught: [Note], at: Size, island: Singer) -> List<Note> {
+  require at + @filters.size <= taught.size
   claim result.size == @echoes.size
-  claim every place, note in result {
-    note.sound == @echoes[place].of(heard[@echoes[place].source].sound)
+  claim every place, note in result { note == @echoed(taught, at, place, island) }
+  claim every note in result { note.author == island or taught.has(note) }
+  claim every note: Note {
+    note.author == island or result.count_of(note) <= taught[at..at + @filters.size].count_of(note)
   }
-
-  claim every note in result { note.author == island or heard.has(note) }
 
   var sung = List<Note>(), first_unused = 0
   for place, echo in @echoes {
-    sound = echo.of(heard[echo.source].sound)
+    invariant sung.size == place and first_unused <= @filters.size
+    invariant every note: Note {
+      note.author == island or sung.count_of(note) <= taught[at..at + first_unused].count_of(note)
+    }
+
+    invariant every earlier, note in sung { note == @echoed(taught, at, earlier, island) }
+    invariant every earlier in 0..place {
+      if @is_unchanged(taught, at, earlier) { @counterpart(earlier) < first_unused }
+    }
+
+    invariant first_unused == 0 or any earlier in 0..place {
+      @is_unchanged(taught, at, earlier) and @counterpart(earlier) + 1 == first_unused
+    }
+
+    sound = echo.of(taught[at + echo.source].sound)
 
     // If notes are added or dropped, the places don't line up, and only their order can be kept.
-    replaced = if @echoes.size == heard.size { place } else { echo.source }
-    if replaced >= first_unused and heard[replaced].sound == sound {
-      sung.push(heard[replaced])
+    replaced = if @echoes.size == @filters.size { place } else { echo.source }
+    if replaced >= first_unused and taught[at + replaced].sound == sound {
+      sung.push(taught[at + replaced])
       first_unused = replaced + 1
     } else {
       sung.push(Note { sound, author: island })
@@ -88,24 +137,40 @@ fn Habit.answer(self, heard: [Note], island: Singer) -> List<Note> {
   sung
 }
 
-// What the habit makes of the song from `at` on, whoever the notes' authors are.
-spec fn Habit.rewritten(self, taught: [Note], at: Int) -> [Sound] {
+// What the habit makes of the song from `at` on. A note outside a match is passed on as it was
+// taught, author and all.
+pub spec fn Habit.rewritten(self, taught: [Note], at: Int, island: Singer) -> [Note] {
   decreases taught.size - at
 
   if at < 0 or at >= taught.size { return [] }
-  if not @is_triggered(taught, at) { return [taught[at].sound] + @rewritten(taught, at + 1) }
-  @echoes.map(echo => echo.of(taught[at + echo.source].sound))
-    + @rewritten(taught, at + @filters.size)
+  if not @is_triggered(taught, at) { return [taught[at]] + @rewritten(taught, at + 1, island) }
+  range_list(0, @echoes.size).map(place => @echoed(taught, at, place, island))
+    + @rewritten(taught, at + @filters.size, island)
 }
 
 // Listens from left to right, and never to the same note twice. Returns none if the new version
 // would have more than `max_notes`, before it has used much more memory than that.
 pub fn Habit.mishear(self, taught: [Note], island: Singer, max_notes: Size) -> List<Note>? {
-  claim if result is some(version) { version.map(note => note.sound) == @rewritten(taught, 0) }
+  claim if result is some(version) { version == @rewritten(taught, 0, island) }
+  claim (result is none) == (@rewritten(taught, 0, island).size > max_notes)
 
   // A note is either the island's own, or just as it was taught, author and all.
   claim if result is some(version) {
     every note in version { note.author == island or taught.has(note) }
+  }
+
+  // Nobody else is credited with more notes than they were before.
+  claim if result is some(version) {
+    every note: Note {
+      note.author == island or version.count_of(note) <= taught.count_of(note)
+    }
+  }
+
+  // Where the notes line up, one that sounds the same keeps its author, and no other does.
+  claim if result is some(version) and @echoes.size == @filters.size {
+    version.size == taught.size and every place, note in version {
+      note.author == if note.sound == taught[place].sound { taught[place].author } else { island }
+    }
   }
 
   // A song with nothing to trigger the habit is passed on untouched.
@@ -117,10 +182,19 @@ pub fn Habit.mishear(self, taught: [Note], island: Singer, max_notes: Size) -> L
   var sung = List<Note>(), at = 0
   while at < taught.size {
     // What has been sung, and what the rest will become, always make up the whole new version.
-    invariant sung.map(note => note.sound) + @rewritten(taught, at) == @rewritten(taught, 0)
+    invariant sung + @rewritten(taught, at, island) == @rewritten(taught, 0, island)
+    invariant every note: Note {
+      note.author == island or sung.count_of(note) <= taught[..at].count_of(note)
+    }
+
+    invariant if @echoes.size == @filters.size {
+      sung.size == at and every place, note in sung {
+        note.author == if note.sound == taught[place].sound { taught[place].author } else { island }
+      }
+    }
 
     if @is_triggered(taught, at) {
-      sung.append(@answer(taught[at..at + @filters.size], island))
+      sung.append(@answer(taught, at, island))
       at += @filters.size
     } else {
       sung.push(taught[at])

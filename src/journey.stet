@@ -26,10 +26,12 @@ pub fn travel(chart: Chart) -> List<Version> {
       and every note in result[0].notes { note.author == humpback }
   }
 
-  // Each island learns from its western neighbor.
+  // Each island learns from its western neighbor, by its own habit.
   claim if succeeds {
     every west, island in chart.islands {
-      learn(island, west + 1, result[west].notes) == result[west + 1].notes
+      if island.habit is some(habit) {
+        result[west + 1].notes == habit.rewritten(result[west].notes, 0, west + 1)
+      }
     }
   }
 
@@ -44,6 +46,15 @@ pub fn travel(chart: Chart) -> List<Version> {
     every west in 0..chart.islands.size {
       every note in result[west + 1].notes {
         note.author == west + 1 or result[west].notes.has(note)
+      }
+    }
+  }
+
+  // A note's color leads back to a singer who sang that very note, here or further west.
+  claim if succeeds {
+    every singer, version in result {
+      every note in version.notes {
+        note.author <= singer and result[note.author].notes.has(note)
       }
     }
   }

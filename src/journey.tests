@@ -16,6 +16,12 @@ test "a note that's changed back belongs to the island that changed it back" {
   expect versions[2].notes == [Note { sound: versions[0].notes[0].sound, author: 2 }]
 }
 
+test "equal notes keep their own authors, inside a match and outside it" {
+  versions = travel(chart.read("/3 / ~ /3 / !\nA: /5 > a3\nB: / / ! > a b !9"))
+  expect song.written(versions[2].notes) == "/3 /3 ~5 /3 /3 !9"
+  expect versions[2].notes.map(note => note.author) == [0, 1, 0, 0, 1, 2]
+}
+
 test "a song can die out" {
   expect log_book(travel(chart.read("!\nA: ! >\nB: ? > a a")))
     == "Humpback: !5\nA: (silence)\nB: (silence)\n"
