@@ -5,6 +5,12 @@ import ./song { Beats, Mark, Note, Pitch, Singer, Sound }
 pub data Filter { mark: Mark?, pitch: Pitch?, min_beats: Beats }
 
 pub fn Filter.accepts(self, sound: Sound) -> Bool {
+  claim result
+    == not ((@mark is none and sound.mark is :rest)
+      or (@mark is some(wanted) and sound.mark != wanted)
+      or (@pitch is some(pitch) and sound.pitch != pitch)
+      or sound.beats < @min_beats)
+
   is_right_mark = if @mark is some(mark) { sound.mark == mark } else { not sound.is_rest() }
   is_right_mark and (@pitch is none or @pitch == sound.pitch) and sound.beats >= @min_beats
 }
@@ -19,6 +25,25 @@ pub table Twist | symbol: Char {
 
 // A voice that's pushed past the top or the bottom of its range stays there.
 fn Twist.applied_to(self, sound: Sound) -> Sound {
+  claim result.mark == match (self, sound.mark) {
+    (:upside_down, :rise) => Mark.fall
+    (:upside_down, :fall) => Mark.rise
+    else => sound.mark
+  }
+
+  claim sound.mark is :rest or match self {
+    :higher => result.pitch == sound.pitch + 1 or result.pitch == sound.pitch == 9
+    :lower => result.pitch == sound.pitch - 1 or result.pitch == sound.pitch == 1
+    :upside_down => result.pitch + sound.pitch == 10
+    :longer | :clipped => result.pitch == sound.pitch
+  }
+
+  claim result.beats == match self {
+    :longer => sound.beats + 1
+    :clipped => 1
+    :higher | :lower | :upside_down => sound.beats
+  }
+
   match self {
     :higher => Sound(sound.mark, min(sound.pitch + 1, 9), sound.beats)
     :lower => Sound(sound.mark, max(sound.pitch - 1, 1), sound.beats)
@@ -45,8 +70,20 @@ pub data Habit {
   echoes: List<Echo>,
 } where filters.size > 0 and every echo in echoes { echo.source < filters.size }
 
+spec fn is_between_phrases(notes: [Note], at: Int) -> Bool {
+  at < 0 or at >= notes.size or notes[at].sound.mark is :rest
+}
+
+spec fn Habit.matches_at(self, taught: [Note], at: Int) -> Bool {
+  0 <= at
+    and at + @filters.size <= taught.size
+    and (not @must_open_phrase or is_between_phrases(taught, at - 1))
+    and (not @must_close_phrase or is_between_phrases(taught, at + @filters.size))
+    and every offset, filter in @filters { filter.accepts(taught[at + offset].sound) }
+}
+
 fn Habit.is_triggered(self, taught: [Note], at: Size) -> Bool {
-  claim if result { at + @filters.size <= taught.size }
+  claim result == @matches_at(taught, at)
 
   end = at + @filters.size
   if end > taught.size { return false }
@@ -143,7 +180,7 @@ pub spec fn Habit.rewritten(self, taught: [Note], at: Int, island: Singer) -> [N
   decreases taught.size - at
 
   if at < 0 or at >= taught.size { return [] }
-  if not @is_triggered(taught, at) { return [taught[at]] + @rewritten(taught, at + 1, island) }
+  if not @matches_at(taught, at) { return [taught[at]] + @rewritten(taught, at + 1, island) }
   range_list(0, @echoes.size).map(place => @echoed(taught, at, place, island))
     + @rewritten(taught, at + @filters.size, island)
 }
@@ -174,8 +211,7 @@ pub fn Habit.mishear(self, taught: [Note], island: Singer, max_notes: Size) -> L
   }
 
   // A song with nothing to trigger the habit is passed on untouched.
-  claim if taught.size <= max_notes
-      and every at in 0..taught.size { not @is_triggered(taught, at) } {
+  claim if taught.size <= max_notes and every at in 0..taught.size { not @matches_at(taught, at) } {
     result is some(version) and version == taught
   }
 

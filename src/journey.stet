@@ -1,6 +1,6 @@
 // Passes the song east, one island each season.
 import ./chart { Chart, Island }
-import ./song { Note, Singer, humpback }
+import ./song { Note, Singer, beats_in, humpback }
 
 // A WAV file holds 4 GiB, which is a little more than this many beats, or 6.7 hours.
 pub const max_beats = 89_000
@@ -18,8 +18,37 @@ fn learn(island: Island, singer: Singer, taught: [Note]) -> List<Note>? {
   habit.mishear(taught, singer, max_beats)
 }
 
+// What a singer would sing, if a journey could be of any length.
+spec fn unlimited_version(chart: Chart, singer: Int) -> [Note] {
+  require 0 <= singer <= chart.islands.size
+
+  if singer == 0 {
+    return chart.song.map(sound => Note { sound, author: humpback })
+  }
+
+  taught = unlimited_version(chart, singer - 1)
+  habit = chart.islands[singer - 1].habit else return taught
+  habit.rewritten(taught, 0, singer)
+}
+
+// The beats of that many of the first versions together.
+spec fn unlimited_beats(chart: Chart, singers: Int) -> Int {
+  require 0 <= singers <= chart.islands.size + 1
+
+  if singers == 0 { return 0 }
+  unlimited_beats(chart, singers - 1) + max(beats_in(unlimited_version(chart, singers - 1)), 1)
+}
+
+proof fn beats_only_add_up(chart: Chart, fewer: Int, more: Int) {
+  require 0 <= fewer <= more <= chart.islands.size + 1
+  claim unlimited_beats(chart, fewer) <= unlimited_beats(chart, more)
+}
+
 // Returns the humpback's version and then each island's.
 pub fn travel(chart: Chart) -> List<Version> {
+  // A journey is refused only if it has too many beats.
+  claim fails == (unlimited_beats(chart, chart.islands.size + 1) > 89_000)
+
   claim if succeeds {
     result.size == chart.islands.size + 1
       and result[0].notes.map(note => note.sound) == chart.song
@@ -62,8 +91,13 @@ pub fn travel(chart: Chart) -> List<Version> {
   notes = chart.song.map(sound => Note { sound, author: humpback })
   var versions: List<Version> = [Version { name: "Humpback", habit_as_written: "", notes }]
   var total_beats = versions[0].beats()
+  proof beats_only_add_up(chart, 1, chart.islands.size + 1)
   if total_beats > max_beats { fail TooLong { name: versions[0].name } }
   for west, island in chart.islands {
+    invariant versions.size == west + 1 and versions[west].notes == unlimited_version(chart, west)
+    invariant total_beats == unlimited_beats(chart, west + 1) and total_beats <= max_beats
+
+    proof beats_only_add_up(chart, west + 2, chart.islands.size + 1)
     learned = learn(island, west + 1, versions[west].notes) else fail TooLong { name: island.name }
     version = Version {
       name: island.name,

@@ -51,6 +51,12 @@ pub const humpback = 0
 // The author is whoever last changed the note.
 pub data Note { sound: Sound, author: Singer }
 
+pub spec fn beats_in(notes: [Note]) -> Int {
+  claim result >= notes.size
+
+  notes.sum(note => note.sound.beats)
+}
+
 pub fn written(notes: [Note]) -> Text { notes.map(note => note.sound.written()).join(" ") }
 
 expect Sound(:rise, 2, 3).upside_down().written() == `\8__`
