@@ -30,4 +30,5 @@
   if that's none.
 - Rests before a version's first sound and after its last are drawn, but take no time in the
   recording. A version with no sound is one beat of silence, and its island still has a sign.
+- However long a version is, its tubes fit on its sign, and its reflection fits in the next puddle.
 - A run that's cut short while saving may leave a recording with no score.

@@ -8,7 +8,27 @@ pub data Point { x: F64, y: F64 }
 
 // The points of a click are the centers of its diamonds.
 pub data Tube { mark: Text, color: Text, points: List<Point> }
-pub data Sign { color: Text, id: Text, reflection: Text?, tubes: List<Tube> }
+
+// Where something's own coordinates land in the picture.
+pub data Placement { x: F64 = 0.0, y: F64 = 0.0, x_scale: F64 = 1.0, y_scale: F64 = 1.0 }
+
+pub fn Placement.of(self, point: Point) -> Point {
+  Point { x: @x + @x_scale * point.x, y: @y + @y_scale * point.y }
+}
+
+// Frames and shores are in the picture's coordinates.
+pub data Frame { top_left: Point, bottom_right: Point }
+pub data Puddle { shore: List<Point>, reflects: Text, placement: Placement }
+
+// The humpback's has no frame and no puddle.
+pub data Sign {
+  color: Text,
+  id: Text,
+  frame: Frame?,
+  puddle: Puddle?,
+  placement: Placement,
+  tubes: List<Tube>,
+}
 
 pub fn draw(text: Str) -> Text { score.draw(journey.travel(chart.read(text))) }
 
@@ -22,18 +42,86 @@ fn points(path: Str) -> List<Point> {
   })
 }
 
+fn numbers(text: Str) -> List<F64> { text.words().map(word => number(word)) }
+
+fn Placement.transformed(self, transform: Str) -> Placement {
+  var placement = self
+  for step in transform.split(')').filter(step => not step.is_empty()) {
+    (name, some(arguments)) = step.trim().cut('(') else panic("a transform has arguments")
+    [x, y] = numbers(arguments) else panic("a transform has two numbers")
+    match name {
+      "translate" => {
+        origin = placement.of(Point { x, y })
+        placement = Placement { ..placement, x: origin.x, y: origin.y }
+      }
+      "scale" =>
+        (placement.x_scale, placement.y_scale) = (placement.x_scale * x, placement.y_scale * y)
+      else => panic("{name} isn't known to these tests")
+    }
+  }
+
+  placement
+}
+
+fn frame_of(tag: html.Tag, placement: Placement) -> Frame {
+  (x, y) = (number(tag.get("x") else "0"), number(tag.get("y") else "0"))
+  (width, height) = (number(attribute(tag, "width")), number(attribute(tag, "height")))
+  Frame {
+    top_left: placement.of(Point { x, y }),
+    bottom_right: placement.of(Point { x: x + width, y: y + height }),
+  }
+}
+
+// Returns points along a path of quadratic curves.
+pub fn outline(path: Str) -> List<Point> {
+  var along = List<Point>(), from = Point { x: 0.0, y: 0.0 }
+  for step in path.trim_prefix("M").split('Q') {
+    match numbers(step) {
+      [x, y] => from = Point { x, y }
+      [corner_x, corner_y, x, y] => {
+        for eighth in 0..8 {
+          (done, left) = (F64(eighth) / 8.0, 1.0 - F64(eighth) / 8.0)
+          along.push(Point {
+            x: left * left * from.x + 2.0 * left * done * corner_x + done * done * x,
+            y: left * left * from.y + 2.0 * left * done * corner_y + done * done * y,
+          })
+        }
+
+        from = Point { x, y }
+      }
+      else => panic("a curve has a corner and an end")
+    }
+  }
+
+  along
+}
+
+pub fn bounds(svg: Str) -> Frame {
+  :start(tag) = html.tokens(svg)[0] else panic("the file begins with its svg tag")
+  [x, y, width, height] = numbers(attribute(tag, "viewBox")) else panic("a box has four numbers")
+  Frame { top_left: Point { x, y }, bottom_right: Point { x: x + width, y: y + height } }
+}
+
 pub fn signs(svg: Str) -> List<Sign> {
-  var found = List<Sign>(), color = "", reflection: Text? = none
+  var found = List<Sign>(), groups: List<Placement> = [Placement {}]
+  var color = "", shore = List<Point>(), frame: Frame? = none, puddle: Puddle? = none
   for token in html.tokens(svg) {
+    if token is :end("g") { _ = groups.pop() }
     :start(tag) = token else continue
+    placement = groups[groups.size - 1].transformed(tag.get("transform") else "")
+    if tag.name == "g" { groups.push(placement) }
     class = tag.get("class") else continue
     match class {
-      "reflection" => reflection = attribute(tag, "href")
+      "shore" => shore = outline(attribute(tag, "d")).map(point => placement.of(point))
+      "reflection" => puddle = Puddle { shore, reflects: attribute(tag, "href"), placement }
+      "frame" => frame = frame_of(tag, placement)
       "whale" | "name" => color = attribute(tag, "stroke")
       "tubes" => found.push(Sign {
         color,
         id: attribute(tag, "id"),
-        reflection: reflection.take(),
+        frame: frame.take(),
+        puddle: puddle.take(),
+        placement,
         tubes: [],
       })
       "moan" | "rise" | "fall" | "click" | "rest" => found[found.size - 1].tubes.push(Tube {

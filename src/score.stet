@@ -85,7 +85,7 @@ fn Layout.sign(self, island: Singer) -> Html {
     <path d="M50 {sign_height}v{post_height + 8.0}M{width - 50.0} {sign_height}v{post_height + 8.0}" stroke="#1c2233" stroke-width="8"/>
     <rect width="{width}" height="{sign_height}" rx="22" fill="#06070c" opacity="0.88"/>
     <g filter="url(#glow)">
-    <rect width="{width}" height="{sign_height}" rx="22" fill="none" stroke="{color}" stroke-width="2.5"/>
+    <rect class="frame" width="{width}" height="{sign_height}" rx="22" fill="none" stroke="{color}" stroke-width="2.5"/>
     <text class="name" x="{padding}" y="48" stroke="{color}">{version.name}</text>
     </g>
     <text class="habit" x="{width - padding}" y="44" fill="{color}">{habit_label(version)}</text>
@@ -98,7 +98,7 @@ fn Layout.puddle(self, island: Singer) -> Html {
   color = @colors[island].hex()
   width = @sign_width(island)
   """
-    <path d="{street.shore(width, island)}" fill="#010205" stroke="{color}" stroke-opacity="0.22" stroke-width="1.5"/>
+    <path class="shore" d="{street.shore(width, island)}" fill="#010205" stroke="{color}" stroke-opacity="0.22" stroke-width="1.5"/>
     <g filter="url(#ripple)" opacity="0.85">
     <rect width="{width}" height="{puddle_depth}" fill="none"/>
     <ellipse cx="{width / 2.0}" cy="{puddle_depth * 0.4}" rx="{width / 2.0}" ry="{puddle_depth * 0.36}" fill="{color}" opacity="0.035"/>

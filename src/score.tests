@@ -1,4 +1,4 @@
-import ./looking { signs }
+import ./looking { Frame, Point, Sign, signs }
 
 test "each note has a tube, in the color of whoever last changed it" {
   [whale, first, second, third] = signs(looking.draw("~3 / . !\nA: / > / \\\nB:\nC: ! > !9"))
@@ -24,6 +24,83 @@ test "a name can't break out of its sign" {
 test "each puddle reflects the version that its island was taught" {
   all = signs(looking.draw("/\nA: / > / /\nB:\nC: / >\nD:"))
   expect all.size == 5 and Set.of(all.map(sign => sign.id)).size == 5
-  expect all[0].reflection is none
-  for island in 1..all.size { expect all[island].reflection == "#{all[island - 1].id}" }
+  expect all[0].puddle is none
+  for island in 1..all.size {
+    expect all[island].puddle?.reflects == "#{all[island - 1].id}"
+  }
+}
+
+fn Frame.holds(self, point: Point, room: F64) -> Bool {
+  @top_left.x + room <= point.x <= @bottom_right.x - room
+    and @top_left.y + room <= point.y <= @bottom_right.y - room
+}
+
+// A ray from a point inside an outline crosses it an odd number of times.
+fn is_inside(point: Point, outline: [Point]) -> Bool {
+  var crossings = 0
+  for at, from in outline {
+    to = outline[(at + 1) % outline.size]
+    if (from.y > point.y) != (to.y > point.y)
+        and point.x < from.x + (to.x - from.x) * (point.y - from.y) / (to.y - from.y) {
+      crossings += 1
+    }
+  }
+
+  crossings % 2 == 1
+}
+
+fn Sign.points(self) -> List<Point> { @tubes.flat_map(tube => tube.points) }
+
+// The song begins and ends at the edges of the voice. It grows, shrinks to a note, and dies out.
+fn growing_and_shrinking(pairs: Int) -> Text {
+  "{`\9 \1 `.repeat(pairs)}/9\nA: ? > a a%\nB:\nC: \\ >\nD: /1 >\nE: ? >\nF:"
+}
+
+test "tubes stay on their signs, and signs stay in the picture and clear of each other" {
+  svg = looking.draw(growing_and_shrinking(each(0, 3, 40)))
+  picture = looking.bounds(svg)
+  var lowest = 0.0
+  for singer, sign in signs(svg) {
+    frame = if singer == 0 { picture } else { sign.frame else panic("an island has a frame") }
+    tubes = sign.points().map(point => sign.placement.of(point))
+    expect tubes.all(point => frame.holds(point, 15.0))
+    expect picture.holds(frame.top_left, 0.0) and picture.holds(frame.bottom_right, 0.0)
+    if sign.puddle is some(puddle) {
+      expect frame.top_left.y > lowest
+      expect puddle.shore.all(point => point.y > frame.bottom_right.y and picture.holds(point, 0.0))
+    }
+
+    for point in sign.puddle?.shore else tubes { lowest = max(lowest, point.y) }
+  }
+}
+
+test "a sign shows its tubes upright, and its puddle shows them upside down and big enough to read" {
+  for sign in signs(looking.draw(growing_and_shrinking(1))) {
+    expect sign.placement.x_scale == 1.0 and sign.placement.y_scale == 1.0
+    puddle = sign.puddle else continue
+    expect puddle.placement.x == sign.placement.x and puddle.placement.x_scale == 1.0
+    expect -1.0 <= puddle.placement.y_scale <= -0.5
+  }
+}
+
+test "a reflection stays in its puddle, however long the song is" {
+  all = signs(looking.draw(growing_and_shrinking(each(0, 3, 15, 100))))
+  for island in 1..all.size {
+    puddle = all[island].puddle else panic("an island has a puddle")
+    for point in all[island - 1].points() {
+      expect is_inside(puddle.placement.of(point), puddle.shore)
+    }
+  }
+}
+
+type TuneBeats = Int where 1 <= it <= 89_000
+
+test "every island's shore clears the corners of a reflection" (beats: TuneBeats, island: u16) {
+  width = F64(beats) * 24.0 + 2.0 * padding
+  shore = looking.outline(street.shore(width, island))
+  for x in [padding + 5.0, width - padding - 5.0] {
+    for y in [-tubes.reach, tubes.reach] {
+      expect is_inside(Point { x, y: puddle_depth / 2.0 + y * foreshortening }, shore)
+    }
+  }
 }

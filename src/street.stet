@@ -30,11 +30,15 @@ pub fn streaks(width: F64, height: F64, seed: Int) -> List<Html> {
 // Returns the path of a ragged pool that's a little wider than `width`, with its top near y = 0.
 pub fn shore(width: F64, seed: Int) -> Text {
   var rng = random.new(seed), corners = List<(F64, F64)>()
-  raggedness = min(0.05 * width, 42.0)
+  raggedness = min(0.05 * width, 28.0)
+  radius = width / 2.0 + 20.0
+
+  // A long pool has blunter ends, or it would taper away from the first and last notes in it.
+  taper = min(0.45, 100.0 / radius)
   for corner in 0..36 {
     angle = tau * F64(corner) / 36.0
     (across, down) = (angle.cos(), angle.sin())
-    x = width / 2.0 + (width / 2.0 + 20.0) * across.abs().pow(0.45).copysign(across)
+    x = width / 2.0 + radius * across.abs().pow(taper).copysign(across)
     y = puddle_depth / 2.0 * (1.0 + down.abs().pow(0.8).copysign(down))
     corners.push((x + between(edit rng, -raggedness, raggedness), y + between(edit rng, -5.0, 5.0)))
   }
