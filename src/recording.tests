@@ -32,6 +32,23 @@ test "the tune crosses from the left ear to the right" {
   for at in 1..5 { expect shares[at] > shares[at - 1] + 0.1 }
 }
 
+test "a song with no islands is as loud in one ear as in the other" {
+  ears = listen(record("{each("~", "/", "\\", "!")}_"))
+  (left, right) =
+    (level(ears.left[..2 * frames_per_beat]), level(ears.right[..2 * frames_per_beat]))
+  expect left > 0.04 and (right / left).is_near(1.0, 0.15)
+}
+
+test "in a long chain, each singer is further right than the last, and just as loud" {
+  count = each(2, 3, 50, journey.max_beats)
+  silent = Version { name: "", habit_as_written: "", notes: [] }
+  parts = arrange(List.filled(count, silent))
+  expect parts[0].right == 0.0 and parts[count - 1].left < 1e-9
+  expect parts.all(part => part.left.hypot(part.right).is_near(1.0, 1e-9))
+  expect every at in 1..count { parts[at].left < parts[at - 1].left }
+  expect every at in 1..count { parts[at].right > parts[at - 1].right }
+}
+
 test "versions overlap, even if they start or end with rests" {
   ears = listen(record(each("~ ~ ~\nA:", ".__ ~ ~ ~ .___\nA:")))
   expect level(beat(ears.right, 1)) == 0.0

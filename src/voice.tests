@@ -1,3 +1,4 @@
+import ./listening { level }
 import ./song { Mark, Pitch }
 
 fn perform(sounds: [Sound], author: Singer = 0) -> List<F64> {
@@ -49,4 +50,42 @@ test "a held click clicks once on each beat" {
   for beat in perform([Sound(:click, 5, 3)]).chunks(frames_per_beat) {
     expect peak(beat[..500]) > 0.4 and peak(beat[6000..]) < 0.01
   }
+}
+
+fn difference(a: [F64], b: [F64]) -> F64 { level(List.filled_by(a.size, at => a[at] - b[at])) }
+
+test "each author has an accent of their own" {
+  sound = Sound(each(Mark.moan, :rise, :fall, :click), 5, 1)
+  performances = List.filled_by(8, author => perform([sound], author))
+  for author, sung in performances {
+    expect performances[..author].all(other => difference(sung, other) > 0.005 * level(sung))
+  }
+}
+
+// Returns the amplitude of each multiple of the pitch that the sound should have, lowest first.
+fn partials(samples: [F64], sound: Sound) -> List<F64> {
+  var sums = List.filled(harmonic_count, (0.0, 0.0)), phase = 0.0
+  for frame, sample in samples {
+    for index, edit sum in sums {
+      sum.0 += sample * (F64(index + 1) * phase).cos()
+      sum.1 += sample * (F64(index + 1) * phase).sin()
+    }
+
+    semitones = contour.semitones(sound, (F64(frame) + 0.5) / F64(samples.size))
+    phase += tau * contour.hertz(semitones) / F64(frames_per_second)
+  }
+
+  sums.map(((real, imaginary)) => 2.0 * real.hypot(imaginary) / F64(samples.size))
+}
+
+test "whatever the accent, a note's own pitch is louder than its overtones" (
+  mark: Mark,
+  pitch: Pitch,
+  author: u16,
+) {
+  if mark is :rest { return }
+  sound = Sound(mark, pitch, 1)
+  samples = perform([sound], author)
+  amplitudes = partials(samples, sound)
+  expect amplitudes[1..].all(overtone => overtone < 0.85 * amplitudes[0])
 }
