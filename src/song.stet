@@ -57,6 +57,13 @@ pub spec fn beats_in(notes: [Note]) -> Int {
   notes.sum(note => note.sound.beats)
 }
 
+// The beat on which the note at `at` begins. The tubes and the voice are both held to this.
+pub spec fn onset(notes: [Note], at: Int) -> Int {
+  require 0 <= at <= notes.size
+
+  beats_in(notes[..at])
+}
+
 pub fn written(notes: [Note]) -> Text { notes.map(note => note.sound.written()).join(" ") }
 
 expect Sound(:rise, 2, 3).upside_down().written() == `\8__`

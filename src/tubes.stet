@@ -3,7 +3,7 @@
 import markup
 import ./contour
 import ./palette { Color }
-import ./song { Note, Sound }
+import ./song { Note, Sound, onset }
 
 pub const semitone_height = 6.0
 
@@ -42,18 +42,26 @@ fn shape(sound: Sound, left: F64, right: F64) -> Text {
 }
 
 // A rest is a thin dotted line, so that it can wear a color without looking like a sound.
-fn tube(note: Note, left: F64, right: F64, color: Color) -> Html {
+fn tube(note: Note, first_beat: Int, beat_width: F64, color: Color) -> Html {
+  (left, right) = (F64(first_beat) * beat_width, F64(first_beat + note.sound.beats) * beat_width)
   path = shape(note.sound, left, right)
   core: Html = if note.sound.is_rest() { "" } else { "<path class='core' d='{path}'/>" }
   "<path class='{note.sound.mark.name}' stroke='{color.hex()}' d='{path}'/>{core}\n"
 }
 
 pub fn bend(notes: [Note], beat_width: F64, colors: [Color]) -> List<Html> {
+  // Each note has one tube, on its own beats and in its author's color, and there are no others.
+  claim result.size == notes.size
+  claim every at, note in notes {
+    result[at] == tube(note, onset(notes, at), beat_width, colors[note.author])
+  }
+
   var tubes = List<Html>(), beat = 0
-  for note in notes {
-    left = F64(beat) * beat_width
+  for at, note in notes {
+    invariant beat == onset(notes, at)
+
+    tubes.push(tube(note, beat, beat_width, colors[note.author]))
     beat += note.sound.beats
-    tubes.push(tube(note, left, F64(beat) * beat_width, colors[note.author]))
   }
 
   tubes

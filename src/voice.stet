@@ -1,7 +1,7 @@
 // Turns one singer's notes into samples, a little at a time, since a note may last for hours.
 import math { pi, tau }
 import ./contour
-import ./song { Note, Singer, Sound }
+import ./song { Note, Singer, Sound, onset }
 
 pub const frames_per_second = 44_100
 pub const frames_per_beat = 12_000
@@ -15,6 +15,18 @@ const release_seconds = 0.07
 
 // It holds its place in a song, and each call has to be given that same song.
 pub type Voice { note: Size, frame_in_note: Size, phase: F64 }
+
+// Whether the voice has got just this many frames into the song.
+pub spec fn Voice.is_at(self, notes: [Note], frame: Int) -> Bool {
+  @note <= notes.size
+    and frame == onset(notes, @note) * frames_per_beat + @frame_in_note
+    and @frame_in_note % frames_per_step == 0
+    and if @note == notes.size {
+      @frame_in_note == 0
+    } else {
+      @frame_in_note < notes[@note].sound.beats * frames_per_beat
+    }
+}
 
 pub fn Voice.new(first_note: Size) -> Voice {
   Voice { note: first_note, frame_in_note: 0, phase: 0.0 }
@@ -68,34 +80,55 @@ fn loudness(sound: Sound, frame: Int) -> F64 {
   }
 }
 
-// Returns the voice's next samples.
-pub fn Voice.sing(edit self, notes: [Note]) -> [F64; frames_per_step] {
-  require @note < notes.size
-
-  note = notes[@note]
-  length = note.sound.beats * frames_per_beat
-  progress = F64(@frame_in_note + frames_per_step / 2) / F64(length)
+// Returns one step of a note, from `frame` frames into it, and the phase that the next starts at.
+fn tone(note: Note, frame: Size, first_phase: F64) -> ([F64; frames_per_step], F64) {
+  progress = F64(frame + frames_per_step / 2) / F64(note.sound.beats * frames_per_beat)
   turn = tau * contour.hertz(contour.semitones(note.sound, progress)) / F64(frames_per_second)
-  weights = harmonics(note, @frame_in_note, progress)
-  from = loudness(note.sound, @frame_in_note)
-  to = loudness(note.sound, @frame_in_note + frames_per_step)
+  weights = harmonics(note, frame, progress)
+  from = loudness(note.sound, frame)
+  to = loudness(note.sound, frame + frames_per_step)
 
-  var samples = [0.0; frames_per_step]
+  var samples = [0.0; frames_per_step], phase = first_phase
   for index, edit sample in samples {
     // Each harmonic follows from the two below it: sin((k+1)x) = 2 cos(x) sin(kx) - sin((k-1)x).
-    twice_cosine = 2.0 * @phase.cos()
-    var below = 0.0, harmonic = @phase.sin(), wave = 0.0
+    twice_cosine = 2.0 * phase.cos()
+    var below = 0.0, harmonic = phase.sin(), wave = 0.0
     for weight in weights {
       wave += weight * harmonic
       below = replace(edit harmonic, twice_cosine * harmonic - below)
     }
 
     sample = wave * (from + (to - from) * F64(index) / F64(frames_per_step))
-    @phase += turn
-    if @phase >= tau { @phase -= tau }
+    phase += turn
+    if phase >= tau { phase -= tau }
   }
 
+  (samples, phase)
+}
+
+// Returns the voice's next samples.
+pub fn Voice.sing(edit self, notes: [Note]) -> [F64; frames_per_step] {
+  require @note < notes.size
+
+  // It moves on by one step, so that no frame of the song is skipped or sung twice.
+  claim every frame: Int {
+    if (old self).is_at(notes, frame) { @is_at(notes, frame + frames_per_step) }
+  }
+
+  // What it sings is the note whose beats it's in.
+  claim every at, note in notes {
+    every frame: Size {
+      if frame < note.sound.beats * frames_per_beat
+          and (old self).is_at(notes, onset(notes, at) * frames_per_beat + frame) {
+        identical(result, tone(note, frame, old @phase).0)
+      }
+    }
+  }
+
+  note = notes[@note]
+  (samples, phase) = tone(note, @frame_in_note, @phase)
+  @phase = phase
   @frame_in_note += frames_per_step
-  if @frame_in_note == length { self = Voice(@note + 1) }
+  if @frame_in_note == note.sound.beats * frames_per_beat { self = Voice(@note + 1) }
   samples
 }
