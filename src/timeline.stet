@@ -1,5 +1,5 @@
 // When and where each version is heard. Time is counted in ticks, which are half beats.
-import ./song { Beats, Note, Singer }
+import ./song { Beats, Note, Singer, onset }
 
 pub const ticks_per_beat = 2
 
@@ -7,7 +7,20 @@ pub const ticks_per_beat = 2
 // recording, or two versions might overlap only in silence.
 pub data Passage { first_note: Size, beats: Beats }
 
+// It starts as one sound begins and ends as one ends, and there's none outside it.
+pub spec fn Passage.spans_the_sounds(self, notes: [Note]) -> Bool {
+  if @first_note >= notes.size or notes[@first_note].sound.is_rest() { return false }
+  any last in @first_note..notes.size {
+    not notes[last].sound.is_rest()
+      and onset(notes, last + 1) == onset(notes, @first_note) + @beats
+      and every at, note in notes { note.sound.is_rest() or @first_note <= at <= last }
+  }
+}
+
 pub fn passage(notes: [Note]) -> Passage? {
+  claim (result is none) == notes.all(note => note.sound.is_rest())
+  claim if result is some(found) { found.spans_the_sounds(notes) }
+
   first = try notes.find_where(note => not note.sound.is_rest())
   last = try notes.find_last_where(note => not note.sound.is_rest())
   Passage { first_note: first, beats: notes[first..last + 1].sum(note => note.sound.beats) }
@@ -23,6 +36,8 @@ pub fn schedule(lengths: [Beats]) -> List<Slot> {
   claim every at, slot in result {
     slot.start >= 0 and slot.end - slot.start == lengths[at] * ticks_per_beat
   }
+
+  claim if result.size > 0 { result[0].start == 0 }
 
   // Each version comes in while the last is still singing, and outlasts it.
   claim every at in 1..result.size {

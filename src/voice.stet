@@ -16,16 +16,20 @@ const release_seconds = 0.07
 // It holds its place in a song, and each call has to be given that same song.
 pub type Voice { note: Size, frame_in_note: Size, phase: F64 }
 
-// Whether the voice has got just this many frames into the song.
-pub spec fn Voice.is_at(self, notes: [Note], frame: Int) -> Bool {
+// Whether its place is one that this song has, or else the song's very end.
+pub spec fn Voice.is_within(self, notes: [Note]) -> Bool {
   @note <= notes.size
-    and frame == onset(notes, @note) * frames_per_beat + @frame_in_note
     and @frame_in_note % frames_per_step == 0
     and if @note == notes.size {
       @frame_in_note == 0
     } else {
       @frame_in_note < notes[@note].sound.beats * frames_per_beat
     }
+}
+
+// How many frames into the song it has got.
+pub spec fn Voice.position(self, notes: [Note]) -> Int {
+  onset(notes, min(@note, notes.size)) * frames_per_beat + @frame_in_note
 }
 
 pub fn Voice.new(first_note: Size) -> Voice {
@@ -111,15 +115,15 @@ pub fn Voice.sing(edit self, notes: [Note]) -> [F64; frames_per_step] {
   require @note < notes.size
 
   // It moves on by one step, so that no frame of the song is skipped or sung twice.
-  claim every frame: Int {
-    if (old self).is_at(notes, frame) { @is_at(notes, frame + frames_per_step) }
+  claim if (old self).is_within(notes) {
+    @is_within(notes) and @position(notes) == (old self).position(notes) + frames_per_step
   }
 
   // What it sings is the note whose beats it's in.
-  claim every at, note in notes {
-    every frame: Size {
-      if frame < note.sound.beats * frames_per_beat
-          and (old self).is_at(notes, onset(notes, at) * frames_per_beat + frame) {
+  claim if (old self).is_within(notes) {
+    every at, note in notes {
+      frame = (old self).position(notes) - onset(notes, at) * frames_per_beat
+      if 0 <= frame < note.sound.beats * frames_per_beat {
         identical(result, tone(note, frame, old @phase).0)
       }
     }
