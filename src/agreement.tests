@@ -3,7 +3,7 @@
 import math { pi, tau }
 import ./listening { level, listen, record }
 import ./looking { Sign, Tube, draw, signs }
-import ./song { Mark, Pitch, Sound }
+import ./songs { Mishearing, Phrase, pacific }
 
 const beat_frames = 12_000
 
@@ -90,8 +90,6 @@ fn expect_nothing_else(samples: [F64], beat: Beat) {
   }
 }
 
-const pacific: Str = embed "../examples/pacific.song"
-
 test "every tube in the example is heard, at its time and from its place" {
   expect_agreement(pacific, 36.0)  // Its longest version has 38 beats, in 1,388 pixels.
 }
@@ -100,20 +98,6 @@ test "every mark is heard as it's drawn, at every pitch" {
   expect_agreement("{each("~", "/", "\\", "!")}{each(1..=9)}\nA: ? > a%_", 60.0)
 }
 
-table Mishearing | habit: Str {
-  faithful       | ""
-  doubles        | "/ > / /"
-  inverts        | "? ?) > a% b%"
-  swaps          | "? ? > b a'"
-  rattles        | "~ > ! ."
-  forgets        | "? >"
-}
-
-type Phrase = List<(Mark, Pitch, Bool)> where it.size <= 4
-
 test "any short song is heard as it's drawn" (phrase: Phrase, mishearing: Mishearing) {
-  marks = phrase.map(
-    ((mark, pitch, is_held)) => Sound(mark, pitch, if is_held { 2 } else { 1 }).written()
-  )
-  expect_agreement("{marks.join(" ")} /4\nA: {mishearing.habit}", 60.0)
+  expect_agreement("{songs.marks(phrase)} /4\nA: {mishearing.habit}", 60.0)
 }

@@ -1,3 +1,5 @@
+import ./songs { pacific }
+
 test "mistakes pile up, and a note keeps its last changer as its author" {
   versions = travel(chart.read("~3 /4 !2\nA: / > / /\nB:\nC: ?) > a%\nD: ~ > ~3"))
   expect log_book(versions) == """
@@ -37,8 +39,6 @@ test "the longest song fits, and one more beat doesn't" {
   expect travel(chart.read("~" + "_".repeat(max_beats - 1))).size == 1
   expect travel(chart.read("~" + "_".repeat(max_beats))) fails TooLong { name: "Humpback" }
 }
-
-const pacific: Str = embed "../examples/pacific.song"
 
 test "the example ends with none of the humpback's sounds, and one from every island with a habit" {
   versions = travel(chart.read(pacific))

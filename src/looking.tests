@@ -3,6 +3,7 @@ import html
 import ./chart
 import ./journey
 import ./score
+import ./song { Mark, Note, Sound }
 
 pub data Point { x: F64, y: F64 }
 
@@ -134,4 +135,47 @@ pub fn signs(svg: Str) -> List<Sign> {
   }
 
   found
+}
+
+// How many semitones above the middle each step is, from two below pitch 1 to two above pitch 9.
+const steps = [-14, -12, -10, -7, -5, -2, 0, 2, 5, 7, 10, 12, 14]
+
+fn Point.step(self) -> Int {
+  -1 + (steps.find_where(semitones => @y == -6.0 * F64(semitones)) else panic("it's off the scale"))
+}
+
+// Returns the sound that the tube stands for, which has to begin on `first_beat`.
+fn Tube.sound(self, first_beat: Int, beat_width: F64) -> Sound {
+  (first, last) = (@points[0], @points[@points.size - 1])
+  expect (first.x / beat_width).floor() == F64(first_beat)
+  end_beat = (last.x / beat_width).ceil().to_int() else panic("x is a number")
+  mark = Mark.from_name(@mark) else panic("a tube's class is its mark")
+  expect last.step() - first.step() == match mark {
+    :rise => 4
+    :fall => -4
+    :moan | :click | :rest => 0
+  }
+
+  if mark is :click { expect @points.size == end_beat - first_beat }
+  Sound(mark, (first.step() + last.step()) / 2, end_beat - first_beat)
+}
+
+// Draws a song's score, and reads each version back from its tubes' shapes and colors.
+pub fn read_back(text: Str) -> List<List<Note>> {
+  all = signs(draw(text))
+
+  // The first tube is centered on its beats, which gives the scale of the picture.
+  opening = all[0].tubes[0].points
+  beat_width = (opening[0].x + opening[opening.size - 1].x) / F64(chart.read(text).song[0].beats)
+  all.map(sign => {
+    var notes = List<Note>(), beat = 0
+    for tube in sign.tubes {
+      sound = tube.sound(beat, beat_width)
+      author = all.find_where(other => other.color == tube.color) else panic("it's nobody's color")
+      notes.push(Note { sound, author })
+      beat += sound.beats
+    }
+
+    notes
+  })
 }

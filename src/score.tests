@@ -1,4 +1,6 @@
+import ./chart
 import ./looking { Frame, Point, Sign, signs }
+import ./songs { Chain, Phrase }
 
 test "each note has a tube, in the color of whoever last changed it" {
   [whale, first, second, third] = signs(looking.draw("~3 / . !\nA: / > / \\\nB:\nC: ! > !9"))
@@ -8,6 +10,25 @@ test "each note has a tube, in the color of whoever last changed it" {
   expect third.tubes.map(tube => tube.mark) == ["moan", "rise", "fall", "rest", "click"]
   expect third.tubes.map(tube => tube.color)
     == [whale.color, whale.color, first.color, whale.color, third.color]
+}
+
+fn expect_to_read_back(text: Str) {
+  versions = journey.travel(chart.read(text))
+  expect looking.read_back(text) == versions.map(version => version.notes)
+}
+
+test "any score reads back as the notes that were sung" (
+  opening: Phrase,
+  ending: Phrase,
+  chain: Chain,
+) {
+  expect_to_read_back(songs.file(opening, ending, chain))
+}
+
+test "so does the example's, a long song's and a long chain's" {
+  expect_to_read_back(songs.pacific)
+  expect_to_read_back(growing_and_shrinking(40))
+  expect_to_read_back("/1 ~ !9" + List.filled_by(40, at => "\n{at}: (? ? > b a%").join(""))
 }
 
 test "a higher pitch is higher on the sign" {
