@@ -11,6 +11,7 @@ const frames_per_tick = frames_per_beat / ticks_per_beat
 const tail_ticks = 20  // for the last echoes to die away
 const voice_level = 0.55
 const echo_level = 0.5
+const right_ear_skew = 0.0023  // in seconds
 
 // A version that's all rests has no voice, and leaves a beat of silence.
 data Part { slot: Slot, voice: Voice?, left: F64, right: F64 }
@@ -126,7 +127,8 @@ pub fn write<E>(versions: [Version], add: fn([u8]) fails E) {
   require versions.size > 0
 
   var choir = Choir(versions)
-  var left_water = Ocean(frames_per_second, 0.0), right_water = Ocean(frames_per_second, 0.0023)
+  var left_water = Ocean(frames_per_second, 0.0)
+  var right_water = Ocean(frames_per_second, right_ear_skew)
   ticks = choir.parts[versions.size - 1].slot.end + tail_ticks
   add(wav.header(ticks * frames_per_tick, frames_per_second))
   for _ in 0..ticks {

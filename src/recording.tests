@@ -1,4 +1,7 @@
-import ./listening { level, listen, record }
+import math { tau }
+import ./listening { Ears, level, listen, record }
+import ./looking
+import ./songs { Chain, Phrase }
 
 fn beat(samples: [F64], number: Int) -> [F64] {
   samples[number * frames_per_beat..(number + 1) * frames_per_beat]
@@ -66,4 +69,101 @@ test "it never clips, and ends in silence" {
     expect ear.all(sample => sample.abs() < 0.9)
     expect level(ear.last_items(1000)) < 0.001
   }
+}
+
+// Returns each note sung by itself, end to end, without the rests at either end.
+fn solo(notes: [Note]) -> List<F64> {
+  first =
+    notes.find_where(note => not note.sound.is_rest()) else return List.filled(frames_per_beat, 0.0)
+  last = notes.find_last_where(note => not note.sound.is_rest()) else panic("there's a first")
+  var samples = List<F64>()
+  for note in notes[first..last + 1] {
+    var singing = Voice(0)
+    for _ in 0..note.sound.beats * frames_per_beat / frames_per_step {
+      samples.extend(singing.sing([note]))
+    }
+  }
+
+  samples
+}
+
+// A plain mixer, written from NOTES.md. It lays each whole version onto the tape, in its place.
+fn play(versions: [List<Note>]) -> Ears {
+  var tape = Ears { left: [], right: [] }, previous_size = 0
+  for singer, notes in versions {
+    samples = solo(notes)
+    shared_beats = min(samples.size, previous_size) / frames_per_beat / 3
+    shared = if shared_beats > 0 { shared_beats * frames_per_beat } else { frames_per_beat / 2 }
+    start = if singer == 0 { 0 } else { tape.left.size - shared }
+    angle = if versions.size == 1 {
+      pi / 4.0
+    } else {
+      pi / 2.0 * F64(singer) / F64(versions.size - 1)
+    }
+
+    (left, right) = (angle.cos(), angle.sin())
+    tape.left.grow_to(start + samples.size, 0.0)
+    tape.right.grow_to(start + samples.size, 0.0)
+    for frame, sample in samples {
+      tape.left[start + frame] += left * sample
+      tape.right[start + frame] += right * sample
+    }
+
+    previous_size = samples.size
+  }
+
+  tape.left.grow_by(10 * frames_per_beat, 0.0)
+  tape.right.grow_by(10 * frames_per_beat, 0.0)
+  Ears { left: under_water(tape.left, 0.0), right: under_water(tape.right, right_ear_skew) }
+}
+
+fn under_water(dry: [F64], skew: F64) -> List<F64> {
+  var water = Ocean(frames_per_second, skew), wet = List<F64>()
+  for sample in dry { wet.push(master(edit water, sample)) }
+  wet
+}
+
+// Every sample is compared, so a sound that isn't drawn fails as surely as one that isn't heard.
+fn expect_the_score_and_nothing_else(text: Str) {
+  played = play(looking.read_back(text))
+  heard = listen(record(text))
+  expect heard.left.size == played.left.size
+  for frame in 0..heard.left.size {
+    expect heard.left[frame].is_near(played.left[frame], 1e-4)
+    expect heard.right[frame].is_near(played.right[frame], 1e-4)
+  }
+}
+
+test "the example's recording is its score played back, and nothing else" {
+  set_time_limit(120s)
+  expect_the_score_and_nothing_else(songs.pacific)
+}
+
+test "so is a recording with no islands, with silent ones, or with many" {
+  expect_the_score_and_nothing_else(
+    each(
+      ". ~3_ . !_ .",
+      "~ . /\nA: ? >\nB: . >\nC:",
+      "._ ~__ .\nA: ~ > .\nB: . > ~",
+      "!" + List.filled_by(40, at => "\n{at}: ? > a%+").join(""),
+    )
+  )
+}
+
+test "so is any short journey's" (opening: Phrase, ending: Phrase, chain: Chain) {
+  set_time_limit(120s)
+  expect_the_score_and_nothing_else(songs.file(opening, ending, chain))
+}
+
+test "the water makes no sound of its own" {
+  skew = each(0.0, right_ear_skew)
+  expect level(under_water(List.filled(frames_per_second, 0.0), skew)) < 1e-12
+
+  // Once the echoes have built up, a steady note comes out repeating at its own period.
+  period = each(100, 200, 450)
+  note =
+    List.filled_by(4 * frames_per_second, frame => 0.5 * (tau * F64(frame) / F64(period)).sin())
+  wet = under_water(note, skew).last_items(frames_per_second)
+  expect level(wet) > 0.1
+  expect every at in period..wet.size { wet[at].is_near(wet[at - period], 0.001) }
 }

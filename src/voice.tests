@@ -62,20 +62,27 @@ test "each author has an accent of their own" {
   }
 }
 
-// Returns the amplitude of each multiple of the pitch that the sound should have, lowest first.
-fn partials(samples: [F64], sound: Sound) -> List<F64> {
-  var sums = List.filled(harmonic_count, (0.0, 0.0)), phase = 0.0
-  for frame, sample in samples {
-    for index, edit sum in sums {
-      sum.0 += sample * (F64(index + 1) * phase).cos()
-      sum.1 += sample * (F64(index + 1) * phase).sin()
-    }
-
-    semitones = contour.semitones(sound, (F64(frame) + 0.5) / F64(samples.size))
-    phase += tau * contour.hertz(semitones) / F64(frames_per_second)
+// Returns how many cycles of its written pitch a sound has been through, at each of its frames.
+fn cycles(sound: Sound) -> List<F64> {
+  frames = sound.beats * frames_per_beat
+  var counts: List<F64> = [0.0]
+  for frame in 1..frames {
+    semitones = contour.semitones(sound, (F64(frame) - 0.5) / F64(frames))
+    counts.push(counts[frame - 1] + contour.hertz(semitones) / F64(frames_per_second))
   }
 
-  sums.map(((real, imaginary)) => 2.0 * real.hypot(imaginary) / F64(samples.size))
+  counts
+}
+
+// Returns the amplitude of one multiple of the written pitch.
+fn partial(samples: [F64], counts: [F64], multiple: Int) -> F64 {
+  var real = 0.0, imaginary = 0.0
+  for frame, sample in samples {
+    real += sample * (tau * F64(multiple) * counts[frame]).cos()
+    imaginary += sample * (tau * F64(multiple) * counts[frame]).sin()
+  }
+
+  2.0 * real.hypot(imaginary) / F64(samples.size)
 }
 
 test "whatever the accent, a note's own pitch is louder than its overtones" (
@@ -85,7 +92,21 @@ test "whatever the accent, a note's own pitch is louder than its overtones" (
 ) {
   if mark is :rest { return }
   sound = Sound(mark, pitch, 1)
-  samples = perform([sound], author)
-  amplitudes = partials(samples, sound)
-  expect amplitudes[1..].all(overtone => overtone < 0.85 * amplitudes[0])
+  (samples, counts) = (perform([sound], author), cycles(sound))
+  fundamental = partial(samples, counts, 1)
+  for multiple in 2..=harmonic_count {
+    expect partial(samples, counts, multiple) < 0.85 * fundamental
+  }
+}
+
+// A pitch and its overtones all pass through zero as each cycle ends, and any other pitch wouldn't.
+test "a note holds no other pitch than its own" (mark: Mark, pitch: Pitch, author: u16) {
+  sound = Sound(mark, pitch, 2)
+  (samples, counts) = (perform([sound], author), cycles(sound))
+  for frame in 1..samples.size {
+    end = counts[frame].floor()
+    if counts[frame - 1] >= end { continue }
+    along = (end - counts[frame - 1]) / (counts[frame] - counts[frame - 1])
+    expect (samples[frame - 1] + (samples[frame] - samples[frame - 1]) * along).abs() < 0.005
+  }
 }
