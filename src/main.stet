@@ -17,7 +17,26 @@ Options is cli.Cli { song as "SONG", folder as "FOLDER" }
 
 data WouldOverwriteSong {}
 
+// Nothing is replaced or removed unless it was found not to be the song's file.
+claim never uses files except [files.read, save]
+
 fn save(versions: [journey.Version], song: Path, folder: Path) {
+  claim never uses files except [
+    files.read,
+    io.make_folders,
+    io.lock,
+    io.remove,
+    io.save_with,
+    io.save,
+  ]
+  claim before io.remove(path, _) { io.is_same_file(song, path) returned false }
+  claim before io.save_with(path, _, _) { io.is_same_file(song, path) returned false }
+  claim before io.save(path, _, _) { io.is_same_file(song, path) returned false }
+
+  // The score and the recording are made from the same versions.
+  claim before recording.write(recorded, _) { recorded == versions }
+  claim before score.draw(drawn) { drawn == versions }
+
   sound: Path = "{folder}/journey.wav"
   picture: Path = "{folder}/score.svg"
   if io.is_same_file(song, sound) or io.is_same_file(song, picture) { fail WouldOverwriteSong {} }
@@ -32,6 +51,12 @@ fn save(versions: [journey.Version], song: Path, folder: Path) {
 }
 
 fn run(options: Options) {
+  // The file that's protected is the one that was read, and a song that's refused saves nothing.
+  claim before save(versions, song, _) {
+    io.read_text(song, _) returned _
+      and any journey.travel(_) returned traveled { traveled == versions }
+  }
+
   versions = journey.travel(chart.read(io.read_text(options.song.path())))
   save(versions, options.song.path(), options.folder.path())
   io.write_stdout(journey.log_book(versions))

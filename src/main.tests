@@ -55,6 +55,23 @@ test "the song is never overwritten" with scenarios {
   })
 }
 
+test "a song that's refused leaves the last journey as it was" with scenarios {
+  with_song("/3", () => {
+    expect run_command("song out").exit_code == 0
+    write_file("song", each("/3 x", "~ ~\nA: ? > {"a".repeat(50_000)}"))
+    expect run_command("song out").exit_code == 1
+    expect read_file_bytes("out/journey.wav") == listening.record("/3")
+    expect read_file("out/score.svg") == looking.draw("/3")
+  })
+}
+
+test "a wrong argument is refused" with scenarios {
+  with_song("/3", () => {
+    expect run_command(each("song", "song out more", "song song")).exit_code == 2
+    expect read_file("song") == "/3"
+  })
+}
+
 test "two runs into one folder leave one song's score and recording" with scenarios {
   with_song("/3", () => {
     write_file("other", "!7")

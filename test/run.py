@@ -41,3 +41,14 @@ before = Path("out/score.svg").read_bytes()
 result = run("~\n" + "".join(f"{n}: ? > {'a' * 50_000}\n" for n in range(9)))
 assert result.returncode == 1 and "at 1, the journey outgrows" in result.stderr, result
 assert Path("out/score.svg").read_bytes() == before
+
+# The song isn't overwritten when it's reached by another name, either.
+Path("out/score.svg").write_text("~")
+os.symlink("out/score.svg", "soft.song")
+os.link("out/score.svg", "hard.song")
+os.symlink("out", "alias")
+for song, folder in [("soft.song", "out"), ("hard.song", "out"), ("out/score.svg", "alias"),
+                     ("out/score.svg", "out/new/.."), ("out/score.svg", "new/../out")]:
+    result = subprocess.run([os.environ["PROGRAM"], song, folder], capture_output=True)
+    assert result.returncode == 2, result
+    assert Path("out/score.svg").read_text() == "~", (song, folder)
