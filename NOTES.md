@@ -21,6 +21,7 @@
   no earlier island's color.
 - A song needs at least one sound. It needs no islands, and then it's heard in both ears.
 - Two islands can't share a name, whatever its case. A name can't hold `:`, `#` or a control character.
+- Giving a rest a pitch is a mistake, even through a letter, as in `. > a3`.
 - A note that a habit leaves sounding the same, in the same place, keeps its color. If the habit adds
   or drops notes, a heard note's first unchanged copy keeps its color, unless it's out of order.
 - A note also keeps the accent of whoever last changed it, which alters its tone and not its pitch.

@@ -135,7 +135,7 @@ fn Cursor.echoes(edit self, filters: [Filter]) -> List<Echo> {
       fail @expected(`a note to sing: ~ / \ ! . ? or a letter`)
     }
 
-    pitch = @pitch(mark == :rest)
+    pitch = @pitch((mark else filters[source].mark) == :rest)
     echoes.push(Echo { source, mark, pitch, twists: @twists() })
   }
 

@@ -47,9 +47,63 @@ test "a mistake in a habit is pointed out" {
   expect read_habit("/+ > /") fails Mistake { column: 2, .. }
   expect read_habit("/ > / > /") fails Mistake { column: 7, .. }
   expect read_habit("/ > .3") fails Mistake { column: 6, .. }
+  expect read_habit(". > a3") fails Mistake { column: 6, message: "a rest has no pitch", .. }
   expect read_habit("/ > a b") fails Mistake {
     column: 7,
     message: "'b' is heard note 2, but this habit listens for 1 note",
     ..,
+  }
+}
+
+test "a rest that's sung as another mark can take a pitch" { expect read_habit(". > !3") succeeds }
+
+type Listened = List<(Mark?, Pitch?, FewBeats)> where 1 <= it.size <= 26
+
+test "a habit reads back as it was written" (
+  listened: Listened,
+  must_open_phrase: Bool,
+  must_close_phrase: Bool,
+  sung: List<(u8, Pitch?, List<Twist>)>,
+) {
+  var text = if must_open_phrase { "(" } else { "" }
+  var filters = List<Filter>()
+  var echoes = List<Echo>()
+  for (mark, any_pitch, min_beats) in listened {
+    pitch = if mark == :rest { none } else { any_pitch }
+    filters.push(Filter { mark, pitch, min_beats })
+    text.add(" {mark?.symbol else '?'}{digit(pitch)}{"_".repeat(min_beats - 1)}")
+  }
+
+  text.add(if must_close_phrase { ") >" } else { " >" })
+  for (letter, any_pitch, twists) in sung {
+    source = Int(letter) % filters.size
+    pitch = if filters[source].mark == :rest { none } else { any_pitch }
+    echoes.push(Echo { source, mark: none, pitch, twists })
+    text.add(" {Char(u8(Int('a') + source))}{digit(pitch)}")
+    for twist in twists { text.push_char(twist.symbol) }
+  }
+
+  expect read_habit(text) == Habit { filters, must_open_phrase, must_close_phrase, echoes }
+}
+
+fn digit(pitch: Pitch?) -> Text {
+  if pitch is some(number) { "{number}" } else { "" }
+}
+
+fn inserted(text: Str, at: Int, char: Char) -> Text { "{text[..at]}{char}{text[at..]}" }
+
+test "a character that means nothing is refused wherever it is" (char: Char) {
+  if char.is_space() { return }
+  (tune, rule) = (`~3_ / \2 ! .`, "(? /2_ .) > c+ a%' !3 ?")
+  if not `~/\!._123456789`.char_list().has(char) {
+    for at in 0..=tune.size {
+      expect read_sounds(inserted(tune, at, char)) fails Mistake { .. }
+    }
+  }
+
+  if not `~/\!._123456789?()abc+-%'`.char_list().has(char) {
+    for at in 0..=rule.size {
+      expect read_habit(inserted(rule, at, char)) fails Mistake { .. }
+    }
   }
 }
