@@ -5,6 +5,11 @@ pub data Color { red: u8, green: u8, blue: u8 }
 
 pub fn Color.hex(self) -> Text { "#{Int(@red).hex(2)}{Int(@green).hex(2)}{Int(@blue).hex(2)}" }
 
+pub proof fn different_colors_are_spelled_differently(a: Color, b: Color) {
+  require a != b
+  claim a.hex() != b.hex()
+}
+
 // The humpback's ice white, and then the gases that are easiest to tell apart.
 const favorites = [
   0xdfe9ff, 0x19e3ff, 0xff3d9a, 0xffd91f, 0x3dff62, 0xb45cff, 0xff7a1a, 0x3d6dff, 0xff2b2b,
