@@ -115,8 +115,10 @@ pub fn signs(svg: Str) -> List<Sign> {
     match class {
       "shore" => shore = outline(attribute(tag, "d")).map(point => placement.of(point))
       "reflection" => puddle = Puddle { shore, reflects: attribute(tag, "href"), placement }
-      "frame" => frame = frame_of(tag, placement)
-      "whale" | "name" => color = attribute(tag, "stroke")
+      "frame" => (frame, color) = (frame_of(tag, placement), attribute(tag, "stroke"))
+      "whale" => color = attribute(tag, "stroke")
+      "name" => expect attribute(tag, "stroke") == color
+      "core" => expect found.last()?.tubes.last()?.points == points(attribute(tag, "d"))
       "tubes" => found.push(Sign {
         color,
         id: attribute(tag, "id"),
@@ -178,4 +180,21 @@ pub fn read_back(text: Str) -> List<List<Note>> {
 
     notes
   })
+}
+
+// Returns what's written in each text element of this class.
+pub fn labels(svg: Str, class: Str) -> List<Text> {
+  var found = List<Text>(), is_inside = false
+  for token in html.tokens(svg) {
+    match token {
+      :start(tag) => {
+        is_inside = tag.get("class") == class
+        if is_inside { found.push("") }
+      }
+      :text(text) => if is_inside { found[found.size - 1].add(text) }
+      :end(_) | :comment(_) => is_inside = false
+    }
+  }
+
+  found
 }

@@ -37,6 +37,21 @@ test "a higher pitch is higher on the sign" {
   expect rise.points.map(point => -point.y).is_sorted()
 }
 
+test "each sign has its own island's name and habit, and room for them" {
+  svg = looking.draw("~\nTonga: / > / /\nSamoa:\nTe Pito o te Henua: ?) > a%")
+  expect looking.labels(svg, "name") == ["Tonga", "Samoa", "Te Pito o te Henua"]
+  expect looking.labels(svg, "habit") == ["/ > / /", "no habit", "?) > a%"]
+
+  // At these sizes, a letter of a name averages 22 pixels, and one of a habit takes 12.
+  frame = signs(svg)[3].frame else panic("an island has a frame")
+  expect frame.bottom_right.x - frame.top_left.x > 18.0 * 22.0 + 7.0 * 12.0 + 2.0 * padding
+}
+
+test "signs of one size stand further right as the song moves east" {
+  lefts = signs(looking.draw("~\nA:\nB:\nC:\nD:"))[1..].map(sign => sign.placement.x)
+  expect every at in 1..4 { lefts[at] > lefts[at - 1] + 100.0 }
+}
+
 test "a name can't break out of its sign" {
   svg = looking.draw("~\n<b>&\"é: ~ > ~'")
   expect svg.contains("&lt;b&gt;&amp;") and not svg.contains("<b>")
