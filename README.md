@@ -74,18 +74,51 @@ trouble with a file.
 
 ## What's proved, and what's tested
 
-Proved, for every song and chain of islands that the command accepts:
+### Proved
 
-- Each island learns from its western neighbor, and one with no habit passes the song on untouched.
-- A habit rewrites each stretch that it matches, from left to right, and leaves every other sound
-  as it was. What a habit matches, and what each twist does, are only tested.
-- Every note is credited to the island that sings it, or else is a note that it was taught, with
-  the same sound and the same credit. Which of the two it gets is only tested.
-- No two singers are given the same color.
-- In the schedule, each version comes in while the last is singing and outlasts it, and no more
-  than two sing at once. That the recording follows the schedule is only tested.
+These hold for every song and chain of islands, once the file has been read.
 
-The rest is tested: reading the notation, the colors and puddles in the picture, the crossing from
-left to right, that the song's file isn't overwritten, and that a crash or a second run never leaves
-a score beside another song's recording. To test that score and sound agree, each tube's curve is
-read from the finished SVG and listened for in the finished WAV.
+- **Changes.** Each island learns from its western neighbor, and one with no habit passes the song
+  on untouched. A habit matches just where its marks, pitches, lengths and phrase ends say. It
+  rewrites those stretches from left to right, and leaves every other note as it was. Each twist
+  does what the table says. Building a note from a heard one, a new mark or pitch and several twists
+  is only tested.
+- **Credit.** A note outside a match keeps its author. Inside one, it keeps the author of the note
+  that it stands for if it's unchanged and in order, and is otherwise the island's. A note's author
+  always sang that very note, and a repeat never adds to anyone else's credit.
+- **Colors.** No two singers are given the same color, or the same hex code. That the first twenty
+  are easy to tell apart is only tested.
+- **Score and sound follow the same notes, on the same beats.** A version has one tube for each
+  note and no others, made from that note, its first beat and its author's color. Its voice goes
+  from the first sound to the last without skipping or repeating a step, and always sings the note
+  whose beats it's in. The proofs stop there. Turning a note into a curve or into samples, putting
+  the tubes on a sign, and mixing the samples into the file are only tested.
+- **Overlap.** Each version comes in before the last has ended and outlasts it, no more than two
+  sing at once, and at every half beat each voice is just where that schedule puts it. How long two
+  overlap is only tested.
+- **The scale.** A higher pitch is a higher note, by at least two semitones, and the scale is the
+  same upside down. Its tuning, and the curves that moans and whoops make on it, are only tested.
+- **Length.** A journey is refused as too long exactly when it has more than 89,000 beats. That so
+  many fit in a WAV file is only tested.
+- **Your file.** Nothing is saved until the song has been read and has traveled, and no file is
+  replaced or removed unless it was first found not to be the song. That doesn't cover another
+  program moving files in between. The check itself runs each time, and is tested with links.
+
+### Tested
+
+- The finished SVG is read back into notes and authors, which have to be the ones that were sung. A
+  plain mixer then plays them, and every sample of the finished WAV has to match, so a sound that
+  isn't drawn is caught too. That mixer shares the voice and the echo with the program, so each of
+  those is tested for stray sounds, and each tube's curve is also listened for in the WAV.
+- Tubes stay on their signs, and a reflection is of the right version, upside down, legible and
+  inside its puddle. If Chromium is installed, test/look.py renders a score and sees its notes lit.
+- The tune crosses from left to right, a song with no islands is in both ears, and the first eight
+  singers have different accents.
+- Songs and habits read back as they were written, and mistakes are pointed out.
+- A crash or a second run never leaves a score beside another song's recording.
+
+`stet prove` checks the proofs, and `stet test --scripts` runs the tests. slow/largest.py, which you
+run by hand, tries the longest song and the longest chain.
+
+Nothing checks that a name fits its sign in the viewer's font. One made mostly of wide letters, such
+as W, can run into the habit beside it.
