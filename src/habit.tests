@@ -54,6 +54,14 @@ test "a note changes hands only if it's changed, repeated or moved" {
   expect sung("~ > ! ~ !", "~4") == "[!4] ~4 [!4]"
 }
 
+test "adding or dropping a note doesn't recolor the notes around it" {
+  expect sung("/ ! > ! / !", "/ !") == "[!5] /5 !5"
+  expect sung("? ? ? > c a b c", "~1 ~2 ~3") == "[~3] ~1 ~2 ~3"
+  expect sung("~3 ~5 > ~1 ~3 ~5", "~3 ~5") == "[~1] ~3 ~5"
+  expect sung("~3 ~5 ~7 > ~3 ~7", "~3 ~5 ~7") == "~3 ~7"
+  expect sung("! ~ ! > ~ !", "! ~ !") == "~5 !5"
+}
+
 test "a habit can drop notes, even all of them" {
   expect sung("! >", "! ~ !") == "~5"
   expect sung("? >", "! ~ !") == ""
