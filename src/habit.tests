@@ -1,4 +1,5 @@
 import ./notation { Cursor }
+import ./song { Mark, Pitch }
 
 fn misheard(habit_text: Str, song_text: Str, max_notes: Size = 1000) -> List<Note>? {
   var habit_line = Cursor(habit_text, 1), song_line = Cursor(song_text, 1)
@@ -60,6 +61,40 @@ test "adding or dropping a note doesn't recolor the notes around it" {
   expect sung("~3 ~5 > ~1 ~3 ~5", "~3 ~5") == "[~1] ~3 ~5"
   expect sung("~3 ~5 ~7 > ~3 ~7", "~3 ~5 ~7") == "~3 ~7"
   expect sung("! ~ ! > ~ !", "! ~ !") == "~5 !5"
+}
+
+// Few pitches, so that equal notes are common.
+type LowPitch = Pitch where it <= 2
+
+fn written(sounds: [Sound]) -> Text { sounds.map(sound => sound.written()).join(" ") }
+
+fn own_notes(habit_text: Str, heard: [Sound]) -> Int {
+  notes = misheard(habit_text, written(heard)) else panic("the test's song is short")
+  notes.count(note => note.author == 1)
+}
+
+test "an island that only adds notes gets just those, and one that only drops them gets none" (
+  drawn: List<(Mark, LowPitch, Bool)>,
+) {
+  var long = List<Sound>(), short = List<Sound>()
+  for (mark, pitch, is_in_both) in drawn {
+    long.push(Sound(mark, pitch, 1))
+    if is_in_both { short.push(Sound(mark, pitch, 1)) }
+  }
+
+  if short.is_empty() { return }
+  expect own_notes("{written(short)} > {written(long)}", short) == long.size - short.size
+  expect own_notes("{written(long)} > {written(short)}", long) == 0
+}
+
+test "wherever an island slips in copies, it gets just those" (copies: List<(u8, u8)>) {
+  var letters: List<Text> = ["a", "b", "c", "d"]
+  for (place, letter) in copies {
+    letters.insert(Int(place) % (letters.size + 1), "{Char('a' + letter % 4)}")
+  }
+
+  heard = List.filled_by(4, at => Sound(:moan, 1 + at, 1))
+  expect own_notes("? ? ? ? > {letters.join(" ")}", heard) == copies.size
 }
 
 test "a habit can drop notes, even all of them" {
