@@ -22,8 +22,10 @@
 - A song needs at least one sound. It needs no islands, and then it's heard in both ears.
 - Two islands can't share a name, whatever its case. A name can't hold `:`, `#` or a control character.
 - Giving a rest a pitch is a mistake, even through a letter, as in `. > a3`.
-- A note that a habit leaves sounding the same, in the same place, keeps its color. If the habit adds
-  or drops notes, a heard note's first unchanged copy keeps its color, unless it's out of order.
+- If a habit sings as many notes as it heard, one that sounds the same in the same place keeps its
+  color. If it adds or drops notes, as many unchanged ones keep their colors as can do so in order.
+  There, a bare mark or one with a pitch can be any heard note that sounds like it, and any other is
+  only the note that it was made from. In a tie that note wins, and then its first copy.
 - A note also keeps the accent of whoever last changed it, which alters its tone and not its pitch.
 - Pitches are a pentatonic scale around 220 Hz, and a beat is 0.27 s. A whoop sweeps from two steps
   on one side of its pitch to two on the other.

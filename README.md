@@ -83,9 +83,10 @@ These hold for every song and chain of islands, once the file has been read.
   rewrites those stretches from left to right, and leaves every other note as it was. Each twist
   does what the table says. Building a note from a heard one, a new mark or pitch and several twists
   is only tested.
-- **Credit.** A note outside a match keeps its author. Inside one, it keeps the author of the note
-  that it stands for if it's unchanged and in order, and is otherwise the island's. A note's author
-  always sang that very note, and a repeat never adds to anyone else's credit.
+- **Credit.** A note outside a match keeps its author. So does one that a habit leaves the same, in
+  the same place. If the habit adds or drops notes, as many unchanged ones keep their authors as can
+  do so in order. The rest are the island's. A note's author always sang that very note, and a
+  repeat never adds to anyone else's credit. Which of several equal notes is kept is only tested.
 - **Colors.** No two singers are given the same color, or the same hex code. That the first twenty
   are easy to tell apart is only tested.
 - **Score and sound follow the same notes, on the same beats.** A version has one tube for each

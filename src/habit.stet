@@ -1,4 +1,5 @@
 // An island's one way of mishearing a song: when it hears this, it sings that.
+import ./credit { Sung }
 import ./song { Beats, Mark, Note, Pitch, Singer, Sound }
 
 // One note to listen for. With no mark, it accepts anything but a rest.
@@ -62,6 +63,11 @@ fn Echo.of(self, heard: Sound) -> Sound {
   sound
 }
 
+// Whether it's written as a bare mark or with its pitch too, and not in terms of one heard note.
+fn Echo.is_spelled_out(self) -> Bool {
+  @mark is not none and (@pitch is not none or @twists.is_empty())
+}
+
 // A phrase runs from one rest, or the start of the song, to the next rest or the end.
 pub data Habit {
   filters: List<Filter>,
@@ -96,82 +102,19 @@ fn Habit.is_triggered(self, taught: [Note], at: Size) -> Bool {
   true
 }
 
-// The heard note that the echo at `place` takes over from.
-spec fn Habit.counterpart(self, place: Int) -> Int {
-  require 0 <= place < @echoes.size
-  claim 0 <= result < @filters.size
-
-  if @echoes.size == @filters.size { place } else { @echoes[place].source }
-}
-
-// Whether the echo at `place` sounds just as its counterpart did, in the stretch that starts at
-// `at`.
-spec fn Habit.is_unchanged(self, taught: [Note], at: Int, place: Int) -> Bool {
-  require 0 <= at and at + @filters.size <= taught.size and 0 <= place < @echoes.size
-
-  echo = @echoes[place]
-  echo.of(taught[at + echo.source].sound) == taught[at + @counterpart(place)].sound
-}
-
-// An unchanged note is the island's own work if it, or a note after it, has been sung already.
-spec fn Habit.is_kept(self, taught: [Note], at: Int, place: Int) -> Bool {
-  require 0 <= at and at + @filters.size <= taught.size and 0 <= place < @echoes.size
-
-  @is_unchanged(taught, at, place) and every earlier in 0..place {
-    if @is_unchanged(taught, at, earlier) { @counterpart(earlier) < @counterpart(place) }
-  }
-}
-
-// The note, author and all, that's sung at `place` in answer to the stretch that starts at `at`.
-spec fn Habit.echoed(self, taught: [Note], at: Int, place: Int, island: Singer) -> Note {
-  require 0 <= at and at + @filters.size <= taught.size and 0 <= place < @echoes.size
-
-  if @is_kept(taught, at, place) { return taught[at + @counterpart(place)] }
-  echo = @echoes[place]
-  Note { sound: echo.of(taught[at + echo.source].sound), author: island }
-}
-
-// Returns what the island sings in place of the notes that triggered its habit. A heard note keeps
-// its author if it comes through unchanged and in its place. Repeats and moved notes are the
-// island's own work.
-fn Habit.answer(self, taught: [Note], at: Size, island: Singer) -> List<Note> {
-  require at + @filters.size <= taught.size
+// Returns what the island sings in place of the notes that triggered its habit.
+fn Habit.answer(self, heard: [Note]) -> List<Sung> {
+  require heard.size == @filters.size
   claim result.size == @echoes.size
-  claim every place, note in result { note == @echoed(taught, at, place, island) }
-  claim every note in result { note.author == island or taught.has(note) }
-  claim every note: Note {
-    note.author == island or result.count_of(note) <= taught[at..at + @filters.size].count_of(note)
+  claim every place, echo in @echoes {
+    result[place].sound == echo.of(heard[echo.source].sound) and result[place].source == echo.source
   }
 
-  var sung = List<Note>(), first_unused = 0
-  for place, echo in @echoes {
-    invariant sung.size == place and first_unused <= @filters.size
-    invariant every note: Note {
-      note.author == island or sung.count_of(note) <= taught[at..at + first_unused].count_of(note)
-    }
-
-    invariant every earlier, note in sung { note == @echoed(taught, at, earlier, island) }
-    invariant every earlier in 0..place {
-      if @is_unchanged(taught, at, earlier) { @counterpart(earlier) < first_unused }
-    }
-
-    invariant first_unused == 0 or any earlier in 0..place {
-      @is_unchanged(taught, at, earlier) and @counterpart(earlier) + 1 == first_unused
-    }
-
-    sound = echo.of(taught[at + echo.source].sound)
-
-    // If notes are added or dropped, the places don't line up, and only their order can be kept.
-    replaced = if @echoes.size == @filters.size { place } else { echo.source }
-    if replaced >= first_unused and taught[at + replaced].sound == sound {
-      sung.push(taught[at + replaced])
-      first_unused = replaced + 1
-    } else {
-      sung.push(Note { sound, author: island })
-    }
-  }
-
-  sung
+  @echoes.map(echo => Sung {
+    sound: echo.of(heard[echo.source].sound),
+    source: echo.source,
+    is_spelled_out: echo.is_spelled_out(),
+  })
 }
 
 // What the habit makes of the song from `at` on. A note outside a match is passed on as it was
@@ -181,8 +124,8 @@ pub spec fn Habit.rewritten(self, taught: [Note], at: Int, island: Singer) -> [N
 
   if at < 0 or at >= taught.size { return [] }
   if not @matches_at(taught, at) { return [taught[at]] + @rewritten(taught, at + 1, island) }
-  range_list(0, @echoes.size).map(place => @echoed(taught, at, place, island))
-    + @rewritten(taught, at + @filters.size, island)
+  heard = taught[at..at + @filters.size]
+  credit.attribute(heard, @answer(heard), island) + @rewritten(taught, at + @filters.size, island)
 }
 
 // Listens from left to right, and never to the same note twice. Returns none if the new version
@@ -230,7 +173,8 @@ pub fn Habit.mishear(self, taught: [Note], island: Singer, max_notes: Size) -> L
     }
 
     if @is_triggered(taught, at) {
-      sung.append(@answer(taught, at, island))
+      heard = taught[at..at + @filters.size]
+      sung.append(credit.attribute(heard, @answer(heard), island))
       at += @filters.size
     } else {
       sung.push(taught[at])

@@ -63,6 +63,16 @@ test "adding or dropping a note doesn't recolor the notes around it" {
   expect sung("! ~ ! > ~ !", "! ~ !") == "~5 !5"
 }
 
+test "a note that's made from one heard note never passes for another" {
+  expect sung("? ? ? > a+ b+", "~1 ~2 ~3") == "[~2] [~3]"
+  expect sung("~ ~ ~ > ~+ ~+", "~1 ~2 ~3") == "[~2] [~3]"
+}
+
+test "of two ways to keep as many notes, a note stays the one that it was made from" {
+  expect sung("~ ~ > ~5 ~ ~", "~3 ~5") == "[~5] ~5 [~5]"
+  expect sung("? ? ? > c a", "~1 ~2 ~3") == "~3 [~1]"
+}
+
 // Few pitches, so that equal notes are common.
 type LowPitch = Pitch where it <= 2
 

@@ -28,6 +28,7 @@ spec fn unlimited_version(chart: Chart, singer: Int) -> [Note] {
 
   taught = unlimited_version(chart, singer - 1)
   habit = chart.islands[singer - 1].habit else return taught
+  if taught.size > Size.max_items() { return taught }  // No list is that long, let alone a journey.
   habit.rewritten(taught, 0, singer)
 }
 
