@@ -1,6 +1,6 @@
 // These tests run the real main on a simulated machine.
 import server/scenarios {
-  CommandResult, check_concurrent, read_file, read_file_bytes, run_command, write_file,
+  CommandResult, check_concurrent, main_host, read_file, read_file_bytes, run_command, write_file,
 }
 import ./listening
 import ./looking
@@ -62,6 +62,16 @@ test "a song that's refused leaves the last journey as it was" with scenarios {
     expect run_command("song out").exit_code == 1
     expect read_file_bytes("out/journey.wav") == listening.record("/3")
     expect read_file("out/score.svg") == looking.draw("/3")
+  })
+}
+
+test "a full disk leaves the last score" with scenarios {
+  with_song("/3", () => {
+    write_file("other", "!7")
+    expect run_command("other out").exit_code == 0
+    main_host().edit_disk(disk => { disk.free_bytes = 0 })
+    expect run_command("song out").exit_code == 2
+    expect read_file("out/score.svg") is not none
   })
 }
 
