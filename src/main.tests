@@ -2,6 +2,7 @@
 import server/scenarios {
   CommandResult, check_concurrent, main_host, read_file, read_file_bytes, run_command, write_file,
 }
+import io
 import ./listening
 import ./looking
 
@@ -72,6 +73,27 @@ test "a full disk leaves the last score" with scenarios {
     main_host().edit_disk(disk => { disk.free_bytes = 0 })
     expect run_command("song out").exit_code == 2
     expect read_file("out/score.svg") is not none
+  })
+}
+
+fn expect_just_the_journey_of(text: Str) {
+  expect read_file("out/score.svg") == looking.draw(text)
+  expect read_file_bytes("out/journey.wav") == listening.record(text)
+  expect io.list_names("out") == ["journey.wav", "score.svg"]
+}
+
+test "wherever the room runs out, the folder has the last journey or the new one" with scenarios {
+  // The new score and recording are both bigger than the last, so that neither fits in its place.
+  longer = "/3 /3\nA:"
+  (picture, sound) = (looking.draw(longer).size, listening.record(longer).size)
+  room = each(0, picture / 2, picture, sound - 1, sound, sound + picture - 1, 2 * sound)
+  with_song(longer, () => {
+    write_file("other", "!7")
+    expect run_command("other out").exit_code == 0
+    main_host().edit_disk(disk => { disk.free_bytes = room })
+    exit_code = run_command("song out").exit_code
+    expect exit_code == if room < sound + picture { 2 } else { 0 }
+    expect_just_the_journey_of(if exit_code == 0 { longer } else { "!7" })
   })
 }
 

@@ -2,6 +2,7 @@
 """Runs the built program, and opens what it saves with Python's own WAV and XML readers."""
 import os
 import subprocess
+import time
 import wave
 from pathlib import Path
 from xml.etree import ElementTree
@@ -41,6 +42,16 @@ before = Path("out/score.svg").read_bytes()
 result = run("~\n" + "".join(f"{n}: ? > {'a' * 50_000}\n" for n in range(9)))
 assert result.returncode == 1 and "at 1, the journey outgrows" in result.stderr, result
 assert Path("out/score.svg").read_bytes() == before
+
+# So it is when a long recording is stopped, and the next run clears up what that left.
+Path("song").write_text("/" * 20_000)
+with subprocess.Popen([os.environ["PROGRAM"], "song", "out"], stdout=subprocess.DEVNULL) as running:
+    while running.poll() is None and not any("journey.wav." in name for name in os.listdir("out")):
+        time.sleep(0.01)
+    running.terminate()
+assert Path("out/score.svg").read_bytes() == before
+travel("~")
+assert sorted(os.listdir("out")) == ["journey.wav", "score.svg"]
 
 # The song isn't overwritten when it's reached by another name, either.
 Path("out/score.svg").write_text("~")
