@@ -34,4 +34,6 @@
 - Rests before a version's first sound and after its last are drawn, but take no time in the
   recording. A version with no sound is one beat of silence, and its island still has a sign.
 - However long a version is, its tubes fit on its sign, and its reflection fits in the next puddle.
-- A run that's cut short while saving may leave a recording with no score.
+- The last journey in a folder stays until both new files are written, so the disk needs room for
+  both journeys. Only a run that's cut short in the moment of swapping them leaves a recording with
+  no score. One that's stopped earlier leaves files ending in .unfinished, which the next run removes.

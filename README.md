@@ -116,7 +116,8 @@ These hold for every song and chain of islands, once the file has been read.
 - The tune crosses from left to right, a song with no islands is in both ears, and the first eight
   singers have different accents.
 - Songs and habits read back as they were written, and mistakes are pointed out.
-- A crash or a second run never leaves a score beside another song's recording.
+- A crash or a second run never leaves a score beside another song's recording. A full disk, or a
+  run that's stopped while it records, leaves the last journey as it was.
 
 `stet prove` checks the proofs, and `stet test --scripts` runs the tests. slow/largest.py, which you
 run by hand, tries the longest song and the longest chain.

@@ -17,6 +17,10 @@ Options is cli.Cli { song as "SONG", folder as "FOLDER" }
 
 data WouldOverwriteSong {}
 
+fn protect(song: Path, output: Path) {
+  if io.is_same_file(song, output) { fail WouldOverwriteSong {} }
+}
+
 // Nothing is replaced or removed unless it was found not to be the song's file.
 claim never uses files except [files.read, save]
 
@@ -26,12 +30,14 @@ fn save(versions: [journey.Version], song: Path, folder: Path) {
     io.make_folders,
     io.lock,
     io.remove,
-    io.save_with,
-    io.save,
+    io.rename,
+    io.stage_with,
+    io.stage,
   ]
   claim before io.remove(path, _) { io.is_same_file(song, path) returned false }
-  claim before io.save_with(path, _, _) { io.is_same_file(song, path) returned false }
-  claim before io.save(path, _, _) { io.is_same_file(song, path) returned false }
+  claim before io.rename(from, to, _) {
+    io.is_same_file(song, from) returned false and io.is_same_file(song, to) returned false
+  }
 
   // The score and the recording are made from the same versions.
   claim before recording.write(recorded, _) { recorded == versions }
@@ -39,15 +45,30 @@ fn save(versions: [journey.Version], song: Path, folder: Path) {
 
   sound: Path = "{folder}/journey.wav"
   picture: Path = "{folder}/score.svg"
-  if io.is_same_file(song, sound) or io.is_same_file(song, picture) { fail WouldOverwriteSong {} }
+  sound_draft: Path = "{folder}/journey.wav.unfinished"
+  picture_draft: Path = "{folder}/score.svg.unfinished"
+  protect(song, sound)
+  protect(song, picture)
+  protect(song, sound_draft)
+  protect(song, picture_draft)
   io.make_folders(folder)
 
-  // A score must never lie beside another song's recording, even if this run is cut short or
-  // another is saving too. So runs take turns, and the old score goes before the recording changes.
+  // Runs take turns, so any drafts that are here were left by one that was stopped.
   _lock = io.lock("{folder}/")
+  io.remove(sound_draft)
+  io.remove(picture_draft)
+
+  // The last journey stays until all of the new one is on the disk.
+  io.stage(picture, score.draw(versions), at: picture_draft)
+  io.stage_with(sound, sound_draft, fill: add => recording.write(versions, add)) catch e {
+    _ = io.remove(picture_draft) catch _ {}  // `e` is the failure to report.
+    fail e
+  }
+
+  // A score must never lie beside another song's recording, even if this run is cut short.
   io.remove(picture)
-  io.save_with(sound, add => recording.write(versions, add))
-  io.save(picture, score.draw(versions))
+  io.rename(sound_draft, sound)
+  io.rename(picture_draft, picture)
 }
 
 fn run(options: Options) {

@@ -45,7 +45,7 @@ test "a missing song is reported" with scenarios {
 
 test "the song is never overwritten" with scenarios {
   with_song("", () => {
-    name = each("journey.wav", "score.svg")
+    name = each("journey.wav", "score.svg") + each("", ".unfinished")
     write_file(name, "~")
     expect run_command("{name} .") == CommandResult {
       exit_code: 2,
