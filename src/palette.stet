@@ -76,6 +76,11 @@ test "twenty singers are all easy to tell apart" {
   }
 }
 
+test "the fourth island and the ninth aren't both green" {
+  ten = colors(10)
+  expect [ten[4], ten[9]].count(color => color.green > 200 and max(color.red, color.blue) < 110) < 2
+}
+
 test "a longer chain keeps its earlier colors, and has no two spelled alike" {
   many = colors(3000)
   expect many[..30] == colors(30)
