@@ -68,23 +68,3 @@ pub fn colors(count: Size) -> List<Color> {
 
   chosen
 }
-
-test "twenty singers are all easy to tell apart" {
-  twenty = colors(20)
-  for at, color in twenty {
-    expect twenty[..at].all(other => distance(color, other) >= 60)
-  }
-}
-
-test "the fourth island and the ninth aren't both green" {
-  ten = colors(10)
-  expect [ten[4], ten[9]].count(color => color.green > 200 and max(color.red, color.blue) < 110) < 2
-}
-
-test "a longer chain keeps its earlier colors, and has no two spelled alike" {
-  many = colors(3000)
-  expect many[..30] == colors(30)
-  expect Set.of(many.map(color => color.hex())).size == 3000
-}
-
-expect colors(2)[1].hex() == "#19e3ff"

@@ -1,0 +1,46 @@
+import colors as css
+
+// How different two colors look, in Oklab, where 0.02 can just be seen and black to white is 1.
+fn seen_difference(one: Color, other: Color) -> F64 {
+  (a, b) = (seen(one), seen(other))
+  (a.0 - b.0).hypot(a.1 - b.1).hypot(a.2 - b.2)
+}
+
+fn seen(color: Color) -> (F64, F64, F64) {
+  (css.parse(color.hex()) else panic("a browser can read it")).to_oklab()
+}
+
+fn least_seen_difference(count: Size) -> F64 {
+  var least = 1.0
+  all = colors(count)
+  for at, color in all {
+    for other in all[..at] { least = min(least, seen_difference(color, other)) }
+  }
+
+  least
+}
+
+test "to the eye, twenty singers are far apart, and no two of sixty are alike" {
+  expect least_seen_difference(20) > 0.1
+  expect least_seen_difference(60) > 0.05
+}
+
+test "twenty singers are all easy to tell apart" {
+  twenty = colors(20)
+  for at, color in twenty {
+    expect twenty[..at].all(other => distance(color, other) >= 60)
+  }
+}
+
+test "the fourth island and the ninth aren't both green" {
+  ten = colors(10)
+  expect [ten[4], ten[9]].count(color => color.green > 200 and max(color.red, color.blue) < 110) < 2
+}
+
+test "a longer chain keeps its earlier colors, and has no two spelled alike" {
+  many = colors(3000)
+  expect many[..30] == colors(30)
+  expect Set.of(many.map(color => color.hex())).size == 3000
+}
+
+expect colors(2)[1].hex() == "#19e3ff"
