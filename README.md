@@ -88,7 +88,7 @@ These hold for every song and chain of islands, once the file has been read.
   do so in order. The rest are the island's. A note's author always sang that very note, and a
   repeat never adds to anyone else's credit. Which of several equal notes is kept is only tested.
 - **Colors.** No two singers are given the same color, or the same hex code. That the first twenty
-  are easy to tell apart is only tested.
+  look clearly different, and the first sixty a little, is only tested. Later ones can look alike.
 - **Score and sound follow the same notes, on the same beats.** A version has one tube for each
   note and no others, made from that note, its first beat and its author's color. Its voice goes
   from the first sound to the last without skipping or repeating a step, and always sings the note

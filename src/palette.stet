@@ -1,4 +1,5 @@
 // Gives each singer a color of their own.
+import colors as css
 import random
 
 pub data Color { red: u8, green: u8, blue: u8 }
@@ -15,8 +16,9 @@ const favorites = [
   0xdfe9ff, 0x19e3ff, 0xff3d9a, 0xffd91f, 0x3dff62, 0xb45cff, 0xff7a1a, 0x3d6dff, 0xff2b2b,
 ]
 
-const candidates = 12
-const neighbors = 32
+// There's no room for more than about this many to look different, so it's not worth a long search.
+const neighbors = 64
+const dimmest = 0.5  // The deepest blues stand out from the other colors, but not from the night.
 
 // There are more than a million of these, and a WAV has room for far fewer islands.
 fn any_neon(edit rng: random.Rng) -> Color {
@@ -25,8 +27,18 @@ fn any_neon(edit rng: random.Rng) -> Color {
   Color { red: u8(channels[0]), green: u8(channels[1]), blue: u8(channels[2]) }
 }
 
-fn distance(a: Color, b: Color) -> Int {
-  (Int(a.red) - b.red).abs() + (Int(a.green) - b.green).abs() + (Int(a.blue) - b.blue).abs()
+// Where a color lies in Oklab, in which equal distances look about equally different.
+data Look { lightness: F64, redness: F64, yellowness: F64 }
+
+fn Color.look(self) -> Look {
+  (lightness, redness, yellowness) = css.rgb(@red, @green, @blue).to_oklab()
+  Look { lightness, redness, yellowness }
+}
+
+fn squared_distance(a: Look, b: Look) -> F64 {
+  (a.lightness - b.lightness).powi(2)
+    + (a.redness - b.redness).powi(2)
+    + (a.yellowness - b.yellowness).powi(2)
 }
 
 // Suggests a color that stands out from the latest ones.
@@ -35,10 +47,15 @@ fn suggest(chosen: [Color], edit rng: random.Rng) -> Color {
     return Color { red: u8(rgb >> 16), green: u8.wrap(rgb >> 8), blue: u8.wrap(rgb) }
   }
 
-  var best = any_neon(edit rng), widest_gap = 0
+  latest = chosen.last_items(neighbors).map(color => color.look())
+  candidates = if chosen.size <= neighbors { 1000 } else { 12 }
+  var best = any_neon(edit rng), widest_gap = 0.0
   for _ in 0..candidates {
     color = any_neon(edit rng)
-    gap = chosen.last_items(neighbors).map(other => distance(color, other)).min() else 0
+    look = color.look()
+    if look.lightness < dimmest { continue }
+    var gap = F64.infinity()
+    for other in latest { gap = min(gap, squared_distance(look, other)) }
     if gap > widest_gap {
       best = color
       widest_gap = gap

@@ -1,5 +1,3 @@
-import colors as css
-
 // How different two colors look, in Oklab, where 0.02 can just be seen and black to white is 1.
 fn seen_difference(one: Color, other: Color) -> F64 {
   (a, b) = (seen(one), seen(other))
@@ -25,16 +23,24 @@ test "to the eye, twenty singers are far apart, and no two of sixty are alike" {
   expect least_seen_difference(60) > 0.05
 }
 
+fn channel_difference(a: Color, b: Color) -> Int {
+  (Int(a.red) - b.red).abs() + (Int(a.green) - b.green).abs() + (Int(a.blue) - b.blue).abs()
+}
+
 test "twenty singers are all easy to tell apart" {
   twenty = colors(20)
   for at, color in twenty {
-    expect twenty[..at].all(other => distance(color, other) >= 60)
+    expect twenty[..at].all(other => channel_difference(color, other) >= 60)
   }
 }
 
 test "the fourth island and the ninth aren't both green" {
   ten = colors(10)
   expect [ten[4], ten[9]].count(color => color.green > 200 and max(color.red, color.blue) < 110) < 2
+}
+
+test "each of sixty singers stands out from the night" {
+  expect colors(60).all(color => seen(color).0 >= 0.5)
 }
 
 test "a longer chain keeps its earlier colors, and has no two spelled alike" {
