@@ -8,6 +8,10 @@ test "a file has a song, islands and comments" {
   expect chart.islands[1].habit is none
 }
 
+test "a comment ends at a carriage return" {
+  expect read("~ /\r# east\rTonga: / > / /\r").islands.size == 1
+}
+
 test "a mistake is placed by its line and column" {
   expect read("~\n~ x") fails Mistake { line: 2, column: 3, .. }
   expect read("~\nʻEua: / > x") fails Mistake { line: 2, column: 11, .. }
