@@ -12,6 +12,23 @@ test "a comment ends at a carriage return" {
   expect read("~ /\r# east\rTonga: / > / /\r").islands.size == 1
 }
 
+table LineEnd         | text: Str {
+  unix                | "\n"
+  windows             | "\r\n"
+  old_mac             | "\r"
+  next_line           | "\u{85}"
+  line_separator      | "\u{2028}"
+  paragraph_separator | "\u{2029}"
+}
+
+test "a file reads the same however each of its lines ends" (ends: [LineEnd; 6]) {
+  lines = ["# west", "~3 / # first", "!", "A: / > / / # twice", "B:", "C: ! >"]
+  var text = ""
+  for at, line in lines { text.add("{line}{ends[at].text}") }
+  expect read(text) == read(lines.join("\n"))
+  expect read("{text}D: x") fails Mistake { line: 7, column: 4, .. }
+}
+
 test "a mistake is placed by its line and column" {
   expect read("~\n~ x") fails Mistake { line: 2, column: 3, .. }
   expect read("~\nʻEua: / > x") fails Mistake { line: 2, column: 11, .. }
