@@ -21,6 +21,7 @@
   no earlier island's color.
 - A song needs at least one sound. It needs no islands, and then it's heard in both ears.
 - Two islands can't share a name, whatever its case. A name can't hold `:`, `#` or a control character.
+- A line ends with LF, CR LF, CR or one of Unicode's line breaks.
 - Giving a rest a pitch is a mistake, even through a letter, as in `. > a3`.
 - If a habit sings as many notes as it heard, one that sounds the same in the same place keeps its
   color. If it adds or drops notes, as many unchanged ones keep their colors as can do so in order.

@@ -31,9 +31,16 @@ fn read_island(label: Str, habit_text: Str, line: Int) -> Island {
   Island { name, habit, habit_as_written: unicode.words(habit_text).join(" ") }
 }
 
+// Whatever an editor shows as a new line has to end a comment, or the islands below would be lost.
+fn with_plain_line_ends(text: Str) -> Text {
+  var plain = text.replace("\r\n", "\n")
+  for end in ["\r", "\u{85}", "\u{2028}", "\u{2029}"] { plain = plain.replace(end, "\n") }
+  plain
+}
+
 pub fn read(text: Str) -> Chart {
   var song = List<Sound>(), islands = List<Island>(), names = Set<Text>()
-  for index, whole_line in text.trim_prefix("\u{feff}").lines() {
+  for index, whole_line in with_plain_line_ends(text).lines() {
     line = index + 1
     (content, _) = whole_line.cut('#')
     (label, after_colon) = content.cut(':')
