@@ -3,6 +3,7 @@
 
 The tests in src/ read the SVG's shapes, so they can't tell if a style or a filter hides them.
 """
+import json
 import os
 import re
 import shutil
@@ -17,6 +18,13 @@ BROWSER = shutil.which("chromium") or shutil.which("chromium-browser")
 if BROWSER is None:
     Path(os.environ["SKIP_FILE"]).write_text("Chromium isn't installed")
     sys.exit(0)
+
+
+def browse(path, *options):
+    return subprocess.run([BROWSER, "--headless", "--no-sandbox", "--disable-gpu", "--hide-scrollbars",
+                           f"--user-data-dir={Path('profile').resolve()}", *options,
+                           Path(path).resolve().as_uri()],
+                          check=True, capture_output=True, encoding="utf-8", timeout=120).stdout
 
 
 def paeth(left, above, corner):
@@ -71,10 +79,8 @@ Path("song").write_text("~3 /7 \\4 !8\nA: /7 \\ > a2 b9\nB: ~ > ~9\n")
 subprocess.run([os.environ["PROGRAM"], "song", "out"], check=True, capture_output=True)
 picture = ElementTree.parse("out/score.svg").getroot()
 by_id = {element.get("id"): element for element in picture.iter()}
-subprocess.run([BROWSER, "--headless", "--no-sandbox", "--disable-gpu", "--hide-scrollbars",
-                f"--user-data-dir={Path('profile').resolve()}", "--screenshot=score.png",
-                f"--window-size={picture.get('width')},{int(picture.get('height')) + 200}",
-                Path("out/score.svg").resolve().as_uri()], check=True, capture_output=True, timeout=120)
+browse("out/score.svg", "--screenshot=score.png",
+       f"--window-size={picture.get('width')},{int(picture.get('height')) + 200}")
 pixel = read_png(Path("score.png").read_bytes())
 
 tubes = list(tubes_in(picture))
@@ -85,3 +91,17 @@ for color, x, y, is_reflected in tubes:
     tolerance = 110 if is_reflected else 40
     lit = sum(all(abs(a - b) <= tolerance for a, b in zip(seen, color)) for seen in nearby)
     assert lit >= 15, (color.hex(), x, y, is_reflected, lit)
+
+# A name stays clear of the habit beside it, however wide its letters are.
+names = ["W" * 16, "🐋" * 14, "MAMANUCA WOMAN WOMB COMMONWOOD", "‱" * 9, "Niue"]
+Path("song").write_text("~\n" + "".join(f"{name}: / > / /\n" for name in names), encoding="utf-8")
+subprocess.run([os.environ["PROGRAM"], "song", "out"], check=True, capture_output=True)
+Path("page.html").write_text("<meta charset=utf-8>" + Path("out/score.svg").read_text(encoding="utf-8") + """
+<script>
+  const boxes = query => [...document.querySelectorAll(query)].map(label => label.getBBox())
+  const habits = boxes(".habit")
+  const gaps = boxes(".name:not(.title)").map((name, at) => habits[at].x - name.x - name.width)
+  document.body.textContent = JSON.stringify(gaps)
+</script>""", encoding="utf-8")
+gaps = json.loads(re.search(r"<body>(\[.*\])", browse("page.html", "--dump-dom"))[1])
+assert len(gaps) == len(names) and min(gaps) > 20, gaps
