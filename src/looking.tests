@@ -198,3 +198,16 @@ pub fn labels(svg: Str, class: Str) -> List<Text> {
 
   found
 }
+
+// Returns where each text element of this class is anchored, and the width that it's held to in
+// any font.
+pub fn label_places(svg: Str, class: Str) -> List<(F64, F64)> {
+  var found = List<(F64, F64)>()
+  for token in html.tokens(svg) {
+    if token is :start(tag) and tag.get("class") == class {
+      found.push((number(attribute(tag, "x")), number(attribute(tag, "textlength"))))
+    }
+  }
+
+  found
+}

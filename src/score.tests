@@ -47,6 +47,20 @@ test "each sign has its own island's name and habit, and room for them" {
   expect frame.bottom_right.x - frame.top_left.x > 18.0 * 22.0 + 7.0 * 12.0 + 2.0 * padding
 }
 
+test "in any font, any name and its habit are apart and on their sign" (
+  name: Text,
+  mishearing: songs.Mishearing,
+) {
+  island = Version { name, habit_as_written: mishearing.habit, notes: [] }
+  svg = draw(journey.travel(chart.read("~")) + [island])
+  frame = signs(svg)[1].frame else panic("an island has a frame")
+  (name_start, name_width) = looking.label_places(svg, "name")[0]
+  (habit_end, habit_width) = looking.label_places(svg, "habit")[0]
+  expect name_start >= 20.0 and (name_width > 0.0 or name.is_empty()) and habit_width > 0.0
+  expect name_start + name_width + 20.0 <= habit_end - habit_width
+  expect habit_end + 20.0 <= frame.bottom_right.x - frame.top_left.x
+}
+
 test "signs of one size stand further right as the song moves east" {
   lefts = signs(looking.draw("~\nA:\nB:\nC:\nD:"))[1..].map(sign => sign.placement.x)
   expect every at in 1..4 { lefts[at] > lefts[at - 1] + 100.0 }
