@@ -34,6 +34,7 @@
   if that's none.
 - Rests before a version's first sound and after its last are drawn, but take no time in the
   recording. A version with no sound is one beat of silence, and its island still has a sign.
+- A name is stretched or squeezed to the room that its sign gives it, whatever the viewer's font.
 - However long a version is, its tubes fit on its sign, and its reflection fits in the next puddle.
 - The last journey in a folder stays until both new files are written, so the disk needs room for
   both journeys. Only a run that's cut short in the moment of swapping them leaves a recording with

@@ -112,7 +112,8 @@ These hold for every song and chain of islands, once the file has been read.
   isn't drawn is caught too. That mixer shares the voice and the echo with the program, so each of
   those is tested for stray sounds, and each tube's curve is also listened for in the WAV.
 - Tubes stay on their signs, and a reflection is of the right version, upside down, legible and
-  inside its puddle. If Chromium is installed, test/look.py renders a score and sees its notes lit.
+  inside its puddle. A name stays clear of its habit. If Chromium is installed, test/look.py renders
+  a score, sees its notes lit and measures its names.
 - The tune crosses from left to right, a song with no islands is in both ears, and the first eight
   singers have different accents.
 - Songs and habits read back as they were written, and mistakes are pointed out.
@@ -121,6 +122,3 @@ These hold for every song and chain of islands, once the file has been read.
 
 `stet prove` checks the proofs, and `stet test --scripts` runs the tests. slow/largest.py, which you
 run by hand, tries the longest song and the longest chain.
-
-Nothing checks that a name fits its sign in the viewer's font. One made mostly of wide letters, such
-as W, can run into the habit beside it.

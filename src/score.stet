@@ -1,6 +1,7 @@
 // Lays out the picture: the humpback's tune at the top, and then a sign for each island, which
 // stands as far to the right as its version is heard, where there's room.
 import markup
+import unicode
 import ./journey { Version }
 import ./palette { Color }
 import ./song { Singer, humpback }
@@ -13,7 +14,8 @@ const whale_sign: Html = embed "whale.html"
 
 const usual_width = 1600.0  // A song that would be cramped in this gets a wider picture.
 const margin = 70.0
-const padding = 36.0  // inside a sign, to each side of its tubes
+const padding = 36.0    // inside a sign, to each side of its tubes
+const label_gap = 40.0  // between a name and its habit
 const label_height = 62.0
 const sign_height = label_height + 2.0 * tubes.reach + 24.0
 const post_height = 22.0
@@ -36,14 +38,21 @@ fn habit_label(version: Version) -> Str {
   if version.habit_as_written.is_empty() { "no habit" } else { version.habit_as_written }
 }
 
-// The viewer picks the font, so this allows for a wide one.
-fn label_width(version: Version) -> F64 {
-  var width = 40.0 + 12.5 * F64(habit_label(version).char_count())
-  for char in version.name.chars {
-    width += if Int(char) < 0x2e80 { 27.0 } else { 40.0 }
-  }
+// The viewer picks the font, so each label is stretched or squeezed to a width that's chosen here.
+// These widths are near enough to a usual font's that it hardly shows.
+fn habit_width(version: Version) -> F64 { 12.0 * F64(habit_label(version).char_count()) }
 
+fn name_width(version: Version) -> F64 {
+  var width = 0.0
+  for letter in unicode.graphemes(version.name) { width += letter_width(letter) }
   width
+}
+
+fn letter_width(letter: Str) -> F64 {
+  if unicode.display_width(letter) > 1 { return 42.0 }
+  if "MWmw".contains(letter) { return 34.0 }
+  if " '.,-ʻIfijlrt".contains(letter) { return 14.0 }
+  if letter.char_list().any(unicode.is_upper) { 27.0 } else { 23.0 }
 }
 
 fn Layout.tune_width(self, singer: Singer) -> F64 { F64(@versions[singer].beats()) * @beat_width }
@@ -51,7 +60,8 @@ fn Layout.tune_width(self, singer: Singer) -> F64 { F64(@versions[singer].beats(
 // A sign is as wide as its puddle, so it needs room for the version before its own too.
 fn Layout.sign_width(self, island: Singer) -> F64 {
   tunes = max(@tune_width(island), @tune_width(island - 1))
-  max(tunes, label_width(@versions[island])) + 2.0 * padding
+  labels = name_width(@versions[island]) + label_gap + habit_width(@versions[island])
+  max(tunes, labels) + 2.0 * padding
 }
 
 // The empty rectangle gives the glow room, however flat or short the tune is.
@@ -86,9 +96,9 @@ fn Layout.sign(self, island: Singer) -> Html {
     <rect width="{width}" height="{sign_height}" rx="22" fill="#06070c" opacity="0.88"/>
     <g filter="url(#glow)">
     <rect class="frame" width="{width}" height="{sign_height}" rx="22" fill="none" stroke="{color}" stroke-width="2.5"/>
-    <text class="name" x="{padding}" y="48" stroke="{color}">{version.name}</text>
+    <text class="name" x="{padding}" y="48" textLength="{name_width(version)}" lengthAdjust="spacingAndGlyphs" stroke="{color}">{version.name}</text>
     </g>
-    <text class="habit" x="{width - padding}" y="44" fill="{color}">{habit_label(version)}</text>
+    <text class="habit" x="{width - padding}" y="44" textLength="{habit_width(version)}" lengthAdjust="spacingAndGlyphs" fill="{color}">{habit_label(version)}</text>
     <g transform="translate({padding} {label_height + tubes.reach})">{@tune(island)}</g>
     """
 }
