@@ -66,6 +66,11 @@ test "signs of one size stand further right as the song moves east" {
   expect every at in 1..4 { lefts[at] > lefts[at - 1] + 100.0 }
 }
 
+test "the first sign is in sight, even if the song grows very long" {
+  svg = looking.draw("/3 !7" + List.filled_by(8, at => "\n{at}: ? > a a%").join(""))
+  expect signs(svg)[1].placement.x < 1600.0
+}
+
 test "a name can't break out of its sign" {
   svg = looking.draw("~\n<b>&\"é: ~ > ~'")
   expect svg.contains("&lt;b&gt;&amp;") and not svg.contains("<b>")
