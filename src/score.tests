@@ -71,6 +71,19 @@ test "the first sign is in sight, even if the song grows very long" {
   expect signs(svg)[1].placement.x < 1600.0
 }
 
+type Length = Int where 1 <= it <= 200
+
+test "scrolling down shows the whole of each sign, or the start of one that's too wide" (
+  lengths: [Length; 4],
+) {
+  var text = "!"
+  for at, beats in lengths { text.add("\n{at}: ! > !'{"_".repeat(beats - 1)}") }
+  for sign in signs(looking.draw(text)) {
+    frame = sign.frame else continue
+    expect frame.bottom_right.x <= 1600.0 or frame.top_left.x <= 100.0
+  }
+}
+
 test "a name can't break out of its sign" {
   svg = looking.draw("~\n<b>&\"é: ~ > ~'")
   expect svg.contains("&lt;b&gt;&amp;") and not svg.contains("<b>")
