@@ -36,6 +36,7 @@
   recording. A version with no sound is one beat of silence, and its island still has a sign.
 - A name is stretched or squeezed to the room that its sign gives it, whatever the viewer's font.
 - However long a version is, its tubes fit on its sign, and its reflection fits in the next puddle.
+  A sign lies in the picture's first 1,600 pixels, or starts at the left if it's too wide for that.
 - The last journey in a folder stays until both new files are written, so the disk needs room for
   both journeys. Only a run that's cut short in the moment of swapping them leaves a recording with
   no score. One that's stopped earlier leaves files ending in .unfinished, which the next run removes.

@@ -117,9 +117,10 @@ fn Layout.puddle(self, island: Singer) -> Html {
     """
 }
 
-fn Layout.row(self, island: Singer, picture_width: F64) -> Html {
+// Even in a wider picture, each sign starts within the usual width, where scrolling down finds it.
+fn Layout.row(self, island: Singer) -> Html {
   width = @sign_width(island)
-  slack = picture_width - 2.0 * margin - width
+  slack = max(usual_width - 2.0 * margin - width, 0.0)
   x = margin + (slack * timeline.eastness(island, @versions.size)).round()
   ground = sign_height + post_height
   """
@@ -144,7 +145,7 @@ pub fn draw(versions: [Version]) -> Text {
     streaks.push("<g id='streaks-{pattern}'>{street.streaks(width, row_height, pattern)}</g>\n")
   }
 
-  for island in 1..versions.size { rows.push(layout.row(island, width)) }
+  for island in 1..versions.size { rows.push(layout.row(island)) }
   picture: Html = """
     <svg xmlns="http://www.w3.org/2000/svg" viewBox="0 0 {width} {height}" width="{width}" height="{height}">
     <title>How the Song Travels</title>
