@@ -6,6 +6,13 @@
   no puddle, since nobody taught it.
 - **Is a note changed when it's only repeated or moved?** Here a repeat and a moved note wear the
   island's color, so that a flourish made of old notes can still be traced.
+- **Should `~5` on the right of a habit mean the `~5` on its left?** Here it's the first `~` heard,
+  at pitch 5, as README.md says. That keeps the rhythm in `~3 ~4 > ~4 ~5`, but `~3 ~5 > ~5` gives the
+  surviving note the length of the one that was dropped. A letter, as in `~3 ~5 > b`, avoids it.
+- **Should the limit count only what's heard?** Here the 89,000 beats include overlaps and rests that
+  take no time. So a journey that would fit in a WAV file can be refused, as outgrowing one.
+- **Does a chain of more than sixty islands need more than color?** Here that's all there is to trace
+  a note by, and later islands' colors can look like earlier ones.
 
 ## Rules that must always hold
 1. What I see is what I hear: the score and the recording have the same notes, at the same pitches.
@@ -23,6 +30,7 @@
 - Two islands can't share a name, whatever its case. A name can't hold `:`, `#` or a control character.
 - A line ends with LF, CR LF, CR or one of Unicode's line breaks.
 - Giving a rest a pitch is a mistake, even through a letter, as in `. > a3`.
+- A `?` on the right with none on the left is the heard note in the same place, or else the last.
 - If a habit sings as many notes as it heard, one that sounds the same in the same place keeps its
   color. If it adds or drops notes, as many unchanged ones keep their colors as can do so in order.
   There, a bare mark or one with a pitch can be any heard note that sounds like it, and any other is
