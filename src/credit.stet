@@ -90,19 +90,12 @@ fn plan(heard: [Note], answer: [Sung]) -> List<List<Step>> {
   var below = List.filled(heard.size + 1, nothing)
   for place, sung in reverse answer {
     invariant plan.size == answer.size and every steps in plan { steps.size == heard.size }
-    invariant below.size == heard.size + 1
+
+    // `below` is what can be kept of the sung notes after this one, from each heard note on.
     invariant every at, worth in below { worth.kept == most_kept(heard, answer, place, at) }
-    invariant every done in place..answer.size {
-      every at, step in plan[done] { is_best(step, heard, answer, done, at) }
-    }
 
     var row = List.filled(heard.size + 1, nothing), steps = List.filled(heard.size, Step.pass_sung)
     for at, note in reverse heard {
-      invariant row.size == heard.size + 1 and steps.size == heard.size
-      invariant every done in at..=heard.size {
-        row[done].kept == most_kept(heard, answer, place, done)
-      }
-
       invariant every done in at..heard.size { is_best(steps[done], heard, answer, place, done) }
 
       var best = below[at], step = Step.pass_sung
@@ -146,7 +139,6 @@ fn line_up(heard: [Note], answer: [Sung]) -> Origins {
 
     spec first = at
     while at < heard.size and steps[at] is :pass_heard {
-      invariant first <= at <= heard.size
       invariant most_kept(heard, answer, place, at) == most_kept(heard, answer, place, first)
 
       at += 1
