@@ -86,7 +86,8 @@ These hold for every song and chain of islands, once the file has been read.
 - **Credit.** A note outside a match keeps its author. So does one that a habit leaves the same, in
   the same place. If the habit adds or drops notes, as many unchanged ones keep their authors as can
   do so in order. The rest are the island's. A note's author always sang that very note, and a
-  repeat never adds to anyone else's credit. Which of several equal notes is kept is only tested.
+  repeat never adds to anyone else's credit. Which heard notes a sung one can pass for, and which
+  of several it does, is only tested.
 - **Colors.** No two singers are given the same color, or the same hex code. That the first twenty
   look clearly different, and the first sixty a little, is only tested. Later ones can look alike.
 - **Score and sound follow the same notes, on the same beats.** A version has one tube for each
