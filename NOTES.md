@@ -1,40 +1,47 @@
 # Notes
 
 ## Open questions
-- **Is the written song heard before any island changes it?** The spec gives signs to islands only.
-  Here the humpback sings first, from the far left, and its tune is the picture's masthead. It has
-  no puddle, since nobody taught it.
-- **Is a note changed when it's only repeated or moved?** Here a repeat and a moved note wear the
-  island's color, so that a flourish made of old notes can still be traced.
-- **Should `~5` on the right of a habit mean the `~5` on its left?** Here it's the first `~` heard,
-  at pitch 5, as README.md says. That keeps the rhythm in `~3 ~4 > ~4 ~5`, but `~3 ~5 > ~5` gives the
-  surviving note the length of the one that was dropped. A letter, as in `~3 ~5 > b`, avoids it.
-- **Should the limit count only what's heard?** Here the 89,000 beats include overlaps and rests that
-  take no time. So a journey that would fit in a WAV file can be refused, as outgrowing one.
-- **Does a chain of more than sixty islands need more than color?** Here that's all there is to trace
-  a note by, and later islands' colors can look like earlier ones.
+None.
 
 ## Rules that must always hold
 1. What I see is what I hear: the score and the recording have the same notes, at the same pitches.
 2. The song changes only where a habit that I wrote says so, and an island with no habit passes it
    on untouched.
-3. A note wears the color of whoever last changed it, and no two islands share a color.
+3. A note wears the color of whoever last changed it, however long its phrase, and no two islands
+   share a color.
 4. Each island learns from its western neighbor, mistakes included, and its puddle shows that version.
 5. The tune crosses from my left ear to my right, and each version overlaps the last.
 6. A mistake in my file is pointed out and never guessed at, and my file is never overwritten.
+7. A habit matches wherever its runs can be made to fit, each as long as it can be, and the song
+   changes nowhere else.
+8. Two islands in a row that sing every phrase backwards give back the tune that the first was taught.
 
 ## Other rules
 - The same file always gives the same score and recording, and adding an island at the end changes
   no earlier island's color.
+- Color is all that there is to trace a note by, however long the chain.
+- The humpback sings first, from the far left. Its tune is the picture's masthead, with no puddle.
 - A song needs at least one sound. It needs no islands, and then it's heard in both ears.
 - Two islands can't share a name, whatever its case. A name can't hold `:`, `#` or a control character.
 - A line ends with LF, CR LF, CR or one of Unicode's line breaks.
-- Giving a rest a pitch is a mistake, even through a letter, as in `. > a3`.
+- Giving a rest or a run of rests a pitch is a mistake, even through a letter, as in `.* > a3`.
+- A `*` or `<` that's out of place in a song or habit is a mistake, even if only a space parts it
+  from its note.
 - A `?` on the right with none on the left is the heard note in the same place, or else the last.
-- If a habit sings as many notes as it heard, one that sounds the same in the same place keeps its
-  color. If it adds or drops notes, as many unchanged ones keep their colors as can do so in order.
-  There, a bare mark or one with a pitch can be any heard note that sounds like it, and any other is
-  only the note that it was made from. In a tie that note wins, and then its first copy.
+- A mark on the right finds its note on the left by the mark alone. So `~3 ~5 > ~5` sings the first
+  `~` at pitch 5, with that note's length.
+- A repeat and a moved note wear the island's color.
+- If a match sings as many notes as it heard, counting every note of a run, one that sounds the same
+  in the same place keeps its color.
+- If it adds or drops notes, as many unchanged ones keep their colors as can do so in order. There,
+  a bare mark or one with a pitch can be any heard note that sounds like it, with or without `<`.
+  Any other is only the note that it was made from, and so is each note of a run, even a run of one.
+- In a tie, as many as possible are the very notes that they were made from. If a choice remains,
+  each sung note in turn keeps a color if it can, that of the earliest heard note that it can be.
+- The 89,000 beats include overlaps and rests that take no time, so a journey that would fit in a
+  WAV file can be refused.
+- With habits of up to twenty notes a side, working out a journey or refusing it takes a few seconds
+  and a few hundred megabytes at most, however long the phrases. Drawing and recording take longer.
 - A note also keeps the accent of whoever last changed it, which alters its tone and not its pitch.
 - Pitches are a pentatonic scale around 220 Hz, and a beat is 0.27 s. A whoop sweeps from two steps
   on one side of its pitch to two on the other.
