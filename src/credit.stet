@@ -57,7 +57,8 @@ proof fn none_keeps_more(origins: [Size?], heard: [Note], answer: [Sung], place:
   }
 }
 
-// What to do with the next sung note and the next heard one.
+// What to do with the next sung note and the next heard one. A heard note is passed only on the way
+// to one that's kept, since a later sung note may still be it.
 type Step = keep | pass_heard | pass_sung
 
 spec fn is_best(step: Step, heard: [Note], answer: [Sung], place: Int, at: Int) -> Bool {
@@ -79,7 +80,8 @@ fn Worth.beats(self, other: Worth) -> Bool {
   @kept > other.kept or (@kept == other.kept and @from_source > other.from_source)
 }
 
-// Returns the best step for each sung note and each heard one. In a tie, the earlier copy is kept.
+// Returns the best step for each sung note and each heard one. In a tie, the note is kept, as the
+// earliest heard note that it can be.
 fn plan(heard: [Note], answer: [Sung]) -> List<List<Step>> {
   claim result.size == answer.size and every place, steps in result {
     steps.size == heard.size and every at, step in steps { is_best(step, heard, answer, place, at) }
@@ -99,7 +101,10 @@ fn plan(heard: [Note], answer: [Sung]) -> List<List<Step>> {
       invariant every done in at..heard.size { is_best(steps[done], heard, answer, place, done) }
 
       var best = below[at], step = Step.pass_sung
-      if not best.beats(row[at + 1]) { (best, step) = (row[at + 1], :pass_heard) }
+      if at + 1 < heard.size and steps[at + 1] is not :pass_sung and not best.beats(row[at + 1]) {
+        (best, step) = (row[at + 1], :pass_heard)
+      }
+
       keeping = Worth {
         kept: below[at + 1].kept + 1,
         from_source: below[at + 1].from_source + (if sung.source == at { 1 } else { 0 }),

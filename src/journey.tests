@@ -24,6 +24,12 @@ test "equal notes keep their own authors, inside a match and outside it" {
   expect versions[2].notes.map(note => note.author) == [0, 1, 0, 0, 1, 2]
 }
 
+test "a note that could be either of two wears the color of the earlier" {
+  versions = travel(chart.read("!5 !4 ~5\nA: !4 > !5\nB: ? ? ? > / / !5 ~5"))
+  expect versions[1].notes.map(note => note.author) == [0, 1, 0]
+  expect versions[2].notes.map(note => note.author) == [2, 2, 0, 0]
+}
+
 test "a song can die out" {
   expect log_book(travel(chart.read("!\nA: ! >\nB: ? > a a")))
     == "Humpback: !5\nA: (silence)\nB: (silence)\n"
