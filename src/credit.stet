@@ -28,98 +28,69 @@ spec fn is_fair(origins: [Size?], heard: [Note], answer: [Sung]) -> Bool {
 
 spec fn kept(origins: [Size?]) -> Int { origins.count(origin => origin is not none) }
 
-// How many notes can be kept, of those that are sung from `place` on and heard from `at` on.
-spec fn most_kept(heard: [Note], answer: [Sung], place: Int, at: Int) -> Int {
-  require 0 <= place and 0 <= at
-  decreases answer.size - place + heard.size - at
-  claim result >= 0
-
-  if place >= answer.size or at >= heard.size { return 0 }
-  passing = max(most_kept(heard, answer, place, at + 1), most_kept(heard, answer, place + 1, at))
-  if not can_be(answer[place], heard[at], at) { return passing }
-  max(passing, 1 + most_kept(heard, answer, place + 1, at + 1))
-}
-
-proof fn none_keeps_more(origins: [Size?], heard: [Note], answer: [Sung], place: Int, at: Int) {
-  require is_fair(origins, heard, answer) and 0 <= place <= answer.size and 0 <= at <= heard.size
-  require every later in place..answer.size {
-    if origins[later] is some(from) { from >= at }
-  }
-
-  decreases answer.size - place + heard.size - at
-  claim kept(origins[place..]) <= most_kept(heard, answer, place, at)
-
-  if place == answer.size { return }
-  match origins[place] {
-    none => none_keeps_more(origins, heard, answer, place + 1, at)
-    some(from) if from == at => none_keeps_more(origins, heard, answer, place + 1, at + 1)
-    some(_) => none_keeps_more(origins, heard, answer, place, at + 1)
-  }
+// What it's worth to keep a sung note as the heard note at `at`. Keeping one more note outweighs
+// keeping them all as the very notes they were made from.
+fn Sung.worth_as(self, at: Size, answer_size: Size) -> Int {
+  answer_size + if @source == at { 2 } else { 1 }
 }
 
 // What to do with the next sung note and the next heard one. A heard note is passed only on the way
 // to one that's kept, since a later sung note may still be it.
 type Step = keep | pass_heard | pass_sung
 
-spec fn is_best(step: Step, heard: [Note], answer: [Sung], place: Int, at: Int) -> Bool {
-  require 0 <= place < answer.size and 0 <= at < heard.size
+// A sung note's best step for each heard note that it might be, from `first` on, and the most that
+// can be kept from there. A long phrase takes little room, as each of its notes has just one step.
+data Choices { first: Size, steps: List<Step>, most: Int }
 
-  most = most_kept(heard, answer, place, at)
-  match step {
-    :keep => can_be(answer[place], heard[at], at)
-      and most == 1 + most_kept(heard, answer, place + 1, at + 1)
-    :pass_heard => most == most_kept(heard, answer, place, at + 1)
-    :pass_sung => most == most_kept(heard, answer, place + 1, at)
-  }
+// The most that can be kept of the sung notes so far, from each heard note on. What's true of one
+// heard note is carried back to those before it only when they're needed, since doing that for each
+// note of a phrase would take time in the square of its length.
+data Prospects { most: List<Int>, first_settled: Size }
+
+fn Prospects.settle(edit self, first: Size) {
+  for at in reverse first..@first_settled { @most[at] = max(@most[at], @most[at + 1]) }
+  @first_settled = first
 }
 
-// Keeping more notes comes first, and then keeping them as the very notes they were made from.
-data Worth { kept: Int, from_source: Int }
+// Takes in the sung note at `place`, which comes just before those that are already counted.
+fn Prospects.add(edit self, heard: [Note], answer: [Sung], place: Size) -> Choices {
+  sung = answer[place]
+  (first, end) = if sung.is_spelled_out { (0, heard.size) } else { (sung.source, sung.source + 1) }
+  @settle(first)
 
-fn Worth.beats(self, other: Worth) -> Bool {
-  @kept > other.kept or (@kept == other.kept and @from_source > other.from_source)
-}
-
-// Returns the best step for each sung note and each heard one. In a tie, the note is kept, as the
-// earliest heard note that it can be.
-fn plan(heard: [Note], answer: [Sung]) -> List<List<Step>> {
-  claim result.size == answer.size and every place, steps in result {
-    steps.size == heard.size and every at, step in steps { is_best(step, heard, answer, place, at) }
-  }
-
-  nothing = Worth { kept: 0, from_source: 0 }
-  var plan = List.filled(answer.size, List.filled(heard.size, Step.pass_sung))
-  var below = List.filled(heard.size + 1, nothing)
-  for place, sung in reverse answer {
-    invariant plan.size == answer.size and every steps in plan { steps.size == heard.size }
-
-    // `below` is what can be kept of the sung notes after this one, from each heard note on.
-    invariant every at, worth in below { worth.kept == most_kept(heard, answer, place, at) }
-
-    var row = List.filled(heard.size + 1, nothing), steps = List.filled(heard.size, Step.pass_sung)
-    for at, note in reverse heard {
-      invariant every done in at..heard.size { is_best(steps[done], heard, answer, place, done) }
-
-      var best = below[at], step = Step.pass_sung
-      if at + 1 < heard.size and steps[at + 1] is not :pass_sung and not best.beats(row[at + 1]) {
-        (best, step) = (row[at + 1], :pass_heard)
-      }
-
-      keeping = Worth {
-        kept: below[at + 1].kept + 1,
-        from_source: below[at + 1].from_source + (if sung.source == at { 1 } else { 0 }),
-      }
-
-      if can_be(sung, note, at) and not best.beats(keeping) { (best, step) = (keeping, :keep) }
-      row[at] = best
-      steps[at] = step
+  var steps = List.filled(end - first, Step.pass_sung), step = Step.pass_sung
+  var after = @most[end]
+  for at in reverse first..end {
+    keeping = after + sung.worth_as(at, answer.size)
+    after = @most[at]
+    best = max(@most[at], @most[at + 1])
+    if can_be(sung, heard[at], at) and keeping >= best {
+      step = :keep
+      @most[at] = keeping
+    } else {
+      step = if step is not :pass_sung and @most[at + 1] == best { :pass_heard } else { :pass_sung }
+      @most[at] = best
     }
 
-    plan[place] = steps
-    below = row
+    steps[at - first] = step
   }
 
-  plan
+  Choices { first, steps, most: @most[first] }
+}
+
+// Returns the earliest heard note from `at` on that the sung note can be, if `wanted` can then
+// still be kept in all.
+fn Choices.origin(self, at: Size, wanted: Int) -> Size? {
+  if at < @first and @most < wanted { return none }
+  for from in max(at, @first)..@first + @steps.size {
+    match @steps[from - @first] {
+      :keep => return from
+      :pass_sung => return none
+      :pass_heard => {}
+    }
+  }
+
+  none
 }
 
 // For a habit that adds or drops notes, so that the places don't line up.
@@ -129,32 +100,22 @@ fn line_up(heard: [Note], answer: [Sung]) -> Origins {
   // The island never gets a note that it needn't have touched.
   claim every other: Origins {
     if is_fair(other, heard, answer) { kept(other) <= kept(result) }
-  } by {
-    if is_fair(other, heard, answer) { none_keeps_more(other, heard, answer, 0, 0) }
   }
 
-  var origins = List<Size?>(), at = 0
-  for place, steps in plan(heard, answer) {
-    invariant 0 <= at <= heard.size and is_fair(origins, heard, answer[..place])
-    invariant every origin in origins {
-      if origin is some(from) { from < at }
+  var prospects = Prospects { most: List.filled(heard.size + 1, 0), first_settled: 0 }
+  var plan = List<Choices>()
+  for place in reverse 0..answer.size { plan.push(prospects.add(heard, answer, place)) }
+  prospects.settle(0)
+
+  var origins = List<Size?>(), at = 0, wanted = prospects.most[0]
+  for place, sung in answer {
+    origin = plan[answer.size - 1 - place].origin(at, wanted)
+    if origin is some(from) {
+      at = from + 1
+      wanted -= sung.worth_as(from, answer.size)
     }
 
-    invariant kept(origins) + most_kept(heard, answer, place, at) == most_kept(heard, answer, 0, 0)
-
-    spec first = at
-    while at < heard.size and steps[at] is :pass_heard {
-      invariant most_kept(heard, answer, place, at) == most_kept(heard, answer, place, first)
-
-      at += 1
-    }
-
-    if at < heard.size and steps[at] is :keep {
-      origins.push(at)
-      at += 1
-    } else {
-      origins.push(none)
-    }
+    origins.push(origin)
   }
 
   origins

@@ -45,3 +45,16 @@ test "so they are for every answer of two or four notes to three" {
     expect_the_models_colors(pitches, answer)
   }
 }
+
+test "each note of a very long phrase is kept by its first copy that's in order" {
+  size = 29_000
+  heard = List.filled_by(size, at => Note { sound: click(at % 3 == 0), author: at })
+  phrase =
+    List.filled_by(size, at => Sung { sound: heard[at].sound, source: at, is_spelled_out: false })
+
+  own = heard.map(note => Note { ..note, author: size })
+  expect attribute(heard, phrase + phrase, size) == heard + own
+
+  mirrored = own[1..].reversed() + heard[..1] + own[..1] + heard[1..]
+  expect attribute(heard, phrase.reversed() + phrase, size) == mirrored
+}
