@@ -1,9 +1,11 @@
 // An island's one way of mishearing a song: when it hears this, it sings that.
+part matching
+
 import ./credit { Sung }
 import ./song { Beats, Mark, Note, Pitch, Singer, Sound }
 
-// One note to listen for. With no mark, it accepts anything but a rest.
-pub data Filter { mark: Mark?, pitch: Pitch?, min_beats: Beats }
+// One note to listen for, or a run of one or more. With no mark, it accepts anything but a rest.
+pub data Filter { mark: Mark?, pitch: Pitch?, min_beats: Beats, is_run: Bool }
 
 pub fn Filter.accepts(self, sound: Sound) -> Bool {
   claim result
@@ -54,8 +56,9 @@ fn Twist.applied_to(self, sound: Sound) -> Sound {
   }
 }
 
-// One note to sing. It starts as a copy of the heard note at `source`, counted from 0.
-pub data Echo { source: Size, mark: Mark?, pitch: Pitch?, twists: List<Twist> }
+// One note or run to sing. It starts as a copy of what was heard in the place `source`, counted
+// from 0. If that's a run and this isn't, it borrows the run's last note.
+pub data Echo { source: Size, is_run: Bool, mark: Mark?, pitch: Pitch?, twists: List<Twist> }
 
 fn Echo.of(self, heard: Sound) -> Sound {
   var sound = Sound(@mark else heard.mark, @pitch else heard.pitch, heard.beats)
@@ -65,7 +68,16 @@ fn Echo.of(self, heard: Sound) -> Sound {
 
 // Whether it's written as a bare mark or with its pitch too, and not in terms of one heard note.
 fn Echo.is_spelled_out(self) -> Bool {
-  @mark is not none and (@pitch is not none or @twists.is_empty())
+  not @is_run and @mark is not none and (@pitch is not none or @twists.is_empty())
+}
+
+// Returns what it sings, where `heard[start..end]` is what was heard in its source's place.
+fn Echo.sing(self, heard: [Note], start: Size, end: Size) -> List<Sung> {
+  is_spelled_out = @is_spelled_out()
+  List.filled_by(if @is_run { end - start } else { 1 }, offset => {
+    source = if @is_run { start + offset } else { end - 1 }
+    Sung { sound: @of(heard[source].sound), source, is_spelled_out }
+  })
 }
 
 // A phrase runs from one rest, or the start of the song, to the next rest or the end.
@@ -76,44 +88,12 @@ pub data Habit {
   echoes: List<Echo>,
 } where filters.size > 0 and every echo in echoes { echo.source < filters.size }
 
-spec fn is_between_phrases(notes: [Note], at: Int) -> Bool {
-  at < 0 or at >= notes.size or notes[at].sound.mark is :rest
-}
-
-spec fn Habit.matches_at(self, taught: [Note], at: Int) -> Bool {
-  0 <= at
-    and at + @filters.size <= taught.size
-    and (not @must_open_phrase or is_between_phrases(taught, at - 1))
-    and (not @must_close_phrase or is_between_phrases(taught, at + @filters.size))
-    and every offset, filter in @filters { filter.accepts(taught[at + offset].sound) }
-}
-
-fn Habit.is_triggered(self, taught: [Note], at: Size) -> Bool {
-  claim result == @matches_at(taught, at)
-
-  end = at + @filters.size
-  if end > taught.size { return false }
-  if @must_open_phrase and at > 0 and not taught[at - 1].sound.is_rest() { return false }
-  if @must_close_phrase and end < taught.size and not taught[end].sound.is_rest() { return false }
-  for offset, filter in @filters {
-    if not filter.accepts(taught[at + offset].sound) { return false }
-  }
-
-  true
-}
-
 // Returns what the island sings in place of the notes that triggered its habit.
-fn Habit.answer(self, heard: [Note]) -> List<Sung> {
-  require heard.size == @filters.size
-  claim result.size == @echoes.size
-  claim every place, echo in @echoes {
-    result[place].sound == echo.of(heard[echo.source].sound) and result[place].source == echo.source
-  }
-
-  @echoes.map(echo => Sung {
-    sound: echo.of(heard[echo.source].sound),
-    source: echo.source,
-    is_spelled_out: echo.is_spelled_out(),
+fn Habit.answer(self, taught: [Note], bounds: [Int]) -> List<Sung> {
+  first = bounds[0]
+  heard = taught[first..bounds[@filters.size]]
+  @echoes.flat_map(echo => {
+    echo.sing(heard, bounds[echo.source] - first, bounds[echo.source + 1] - first)
   })
 }
 
@@ -124,8 +104,14 @@ pub spec fn Habit.rewritten(self, taught: [Note], at: Int, island: Singer) -> [N
 
   if at < 0 or at >= taught.size { return [] }
   if not @matches_at(taught, at) { return [taught[at]] + @rewritten(taught, at + 1, island) }
-  heard = taught[at..at + @filters.size]
-  credit.attribute(heard, @answer(heard), island) + @rewritten(taught, at + @filters.size, island)
+  bounds = @longest_fit(taught, at, @filters.size)
+  end = bounds[@filters.size]
+  credit.attribute(taught[at..end], @answer(taught, bounds), island)
+    + @rewritten(taught, end, island)
+}
+
+spec fn Habit.sings_note_for_note(self) -> Bool {
+  @echoes.size == @filters.size and every filter in @filters { not filter.is_run }
 }
 
 // Listens from left to right, and never to the same note twice. Returns none if the new version
@@ -147,7 +133,7 @@ pub fn Habit.mishear(self, taught: [Note], island: Singer, max_notes: Size) -> L
   }
 
   // Where the notes line up, one that sounds the same keeps its author, and no other does.
-  claim if result is some(version) and @echoes.size == @filters.size {
+  claim if result is some(version) and @sings_note_for_note() {
     version.size == taught.size and every place, note in version {
       note.author == if note.sound == taught[place].sound { taught[place].author } else { island }
     }
@@ -158,6 +144,7 @@ pub fn Habit.mishear(self, taught: [Note], island: Singer, max_notes: Size) -> L
     result is some(version) and version == taught
   }
 
+  run_starts = @run_starts(taught)
   var sung = List<Note>(), at = 0
   while at < taught.size {
     // What has been sung, and what the rest will become, always make up the whole new version.
@@ -166,16 +153,16 @@ pub fn Habit.mishear(self, taught: [Note], island: Singer, max_notes: Size) -> L
       note.author == island or sung.count_of(note) <= taught[..at].count_of(note)
     }
 
-    invariant if @echoes.size == @filters.size {
+    invariant if @sings_note_for_note() {
       sung.size == at and every place, note in sung {
         note.author == if note.sound == taught[place].sound { taught[place].author } else { island }
       }
     }
 
-    if @is_triggered(taught, at) {
-      heard = taught[at..at + @filters.size]
-      sung.append(credit.attribute(heard, @answer(heard), island))
-      at += @filters.size
+    if @match_at(taught, run_starts, at) is some(bounds) {
+      end = bounds[@filters.size]
+      sung.append(credit.attribute(taught[at..end], @answer(taught, bounds), island))
+      at = end
     } else {
       sung.push(taught[at])
       at += 1

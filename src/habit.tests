@@ -73,6 +73,36 @@ test "of two ways to keep as many notes, a note stays the one that it was made f
   expect sung("? ? ? > c a", "~1 ~2 ~3") == "~3 [~1]"
 }
 
+test "a run is one or more such notes in a row" {
+  expect sung("! !* > a", "!1 !2 !3 ~ !4 ~ !5 !6") == "!1 ~5 !4 ~5 !5"
+  expect sung("~3_* >", "~3_ ~3__ ~3 ~4_ ~3_") == "~3 ~4_"
+  expect sung(".* > !", "~ . ._ ~") == "~5 [!5_] ~5"
+  expect sung("(?*) > a .' a", "~1 /2 ._ !3") == "~1 /2 [.] [~1] [/2] ._ !3 [.] [!3]"
+}
+
+test "each run in turn takes as many notes as leave the rest of the habit a match" {
+  expect sung("?* ! ?* > b", "~1 !2 /3 !4 ~5 !6") == "!4"
+  expect sung("?* ?* ?* > a . b . c", "~1 ~2 ~3 ~4") == "~1 ~2 [.] ~3 [.] ~4"
+  expect sung("/* /*) > b", "/1 /2 ~ /3 /4 /5") == "/1 /2 ~5 /5"
+  expect sung("(!* > ~", "/ !1 !2 . !3 !4 /") == "/5 !1 !2 . [~4] /5"
+  expect sung("!* ! > a", "! ~ !") == "!5 ~5 !5"
+}
+
+test "what stands for a run sings all of it, and any other mark borrows its last note" {
+  expect sung("/* > {each("a", "/")}7_", "/1 /2_") == "[/7_] [/7__]"
+  expect sung("?* > ?%", "/1 !2") == `[\9] [!8]`
+  expect sung("/* ! /* > / / /", "/1 /2 ! /3 /4") == "/1 /2 /3 /4 [/3] [/4]"
+  expect sung("/* > ?", "/1 /2_") == "/2_"
+  expect sung("/* ~* > ! ! !", "/1 /2_ ~3 ~4") == "[!2_] [!4] [!4]"
+}
+
+test "a run's colors go by the notes that each match heard and sang" {
+  expect sung("!* ~ > b b b", "!1 !2 ~3 . !1 ~3") == "[~3] [~3] ~3 . ~3 [~3] [~3]"
+  expect sung("~* ! > ~3", "~1 ~3 ~2 !") == "[~3] ~3 [~3]"
+  expect sung("~* ? > ~3", "~1 ~3") == "[~3]"
+  expect sung("~ ? > ~3", "~1 ~3") == "~3"
+}
+
 // Few pitches, so that equal notes are common.
 type LowPitch = Pitch where it <= 2
 

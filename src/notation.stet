@@ -81,7 +81,8 @@ fn Cursor.filters(edit self) -> List<Filter> {
     mark = @mark()
     if mark is none and not @accept('?') { fail @expected(`a note to listen for: ~ / \ ! . or ?`) }
     pitch = @pitch(mark == :rest)
-    filters.push(Filter { mark, pitch, min_beats: 1 + @holds() })
+    min_beats = 1 + @holds()
+    filters.push(Filter { mark, pitch, min_beats, is_run: @accept('*') })
   }
 
   filters
@@ -119,14 +120,16 @@ fn Cursor.echoes(edit self, filters: [Filter]) -> List<Echo> {
   var echoes = List<Echo>(), uses = Map<Char, Int>()
   while @upcoming() is some(symbol) {
     mark = @mark()
-    var source = 0
+    var source = 0, is_on_the_left = true
     if mark is not none or @accept('?') {
       source = source_of(mark, uses.get(symbol) else 0, echoes.size, filters)
+      is_on_the_left = filters[source].mark == mark
       uses.increment(symbol)
     } else if symbol is 'a'..='z' {
       source = Int(symbol) - Int('a')
       if source >= filters.size {
-        heard = filters.size.with_noun("note", "notes")
+        var heard = filters.size.with_noun("note", "notes")
+        if filters.any(filter => filter.is_run) { heard.add(", counting a run as one") }
         fail @mistake("'{symbol}' is heard note {source + 1}, but this habit listens for {heard}")
       }
 
@@ -136,7 +139,8 @@ fn Cursor.echoes(edit self, filters: [Filter]) -> List<Echo> {
     }
 
     pitch = @pitch((mark else filters[source].mark) == :rest)
-    echoes.push(Echo { source, mark, pitch, twists: @twists() })
+    is_run = is_on_the_left and filters[source].is_run
+    echoes.push(Echo { source, is_run, mark, pitch, twists: @twists() })
   }
 
   echoes

@@ -57,7 +57,42 @@ test "a mistake in a habit is pointed out" {
 
 test "a rest that's sung as another mark can take a pitch" { expect read_habit(". > !3") succeeds }
 
-type Listened = List<(Mark?, Pitch?, FewBeats)> where 1 <= it.size <= 26
+test "a run of rests has no pitch" {
+  expect read_habit(".3* >") fails Mistake { column: 2, message: "a rest has no pitch", .. }
+  expect read_habit(".* > {each("a", ".", "?")}3") fails Mistake {
+    column: 7,
+    message: "a rest has no pitch",
+    ..,
+  }
+}
+
+test "a run has one letter" {
+  expect read_habit("/* > a b") fails Mistake {
+    column: 8,
+    message: "'b' is heard note 2, but this habit listens for 1 note, counting a run as one",
+    ..,
+  }
+}
+
+test "a star goes straight after a note on the left, and is pointed out anywhere else" {
+  (tune, rule) = ("~3_ / .", "(? /2_ .* !) > c+ a !3 ?")
+  for at in 0..=tune.size {
+    expect read_sounds(inserted(tune, at, '*')) fails Mistake(mistake) and mistake.column == at + 1
+  }
+
+  // In the middle of a note, the star ends it, and the mistake is what's left over.
+  for at in 0..=rule.size {
+    text = inserted(rule, at, '*')
+    if at is 2 | 6 | 11 {
+      expect read_habit(text) succeeds
+    } else {
+      column = if at is 4 | 5 | 8 { at + 2 } else { at + 1 }
+      expect read_habit(text) fails Mistake(mistake) and mistake.column == column
+    }
+  }
+}
+
+type Listened = List<(Mark?, Pitch?, FewBeats, Bool)> where 1 <= it.size <= 26
 
 test "a habit reads back as it was written" (
   listened: Listened,
@@ -68,17 +103,18 @@ test "a habit reads back as it was written" (
   var text = if must_open_phrase { "(" } else { "" }
   var filters = List<Filter>()
   var echoes = List<Echo>()
-  for (mark, any_pitch, min_beats) in listened {
+  for (mark, any_pitch, min_beats, is_run) in listened {
     pitch = if mark == :rest { none } else { any_pitch }
-    filters.push(Filter { mark, pitch, min_beats })
+    filters.push(Filter { mark, pitch, min_beats, is_run })
     text.add(" {mark?.symbol else '?'}{digit(pitch)}{"_".repeat(min_beats - 1)}")
+    if is_run { text.add("*") }
   }
 
   text.add(if must_close_phrase { ") >" } else { " >" })
   for (letter, any_pitch, twists) in sung {
     source = Int(letter) % filters.size
     pitch = if filters[source].mark == :rest { none } else { any_pitch }
-    echoes.push(Echo { source, mark: none, pitch, twists })
+    echoes.push(Echo { source, is_run: filters[source].is_run, mark: none, pitch, twists })
     text.add(" {Char(u8(Int('a') + source))}{digit(pitch)}")
     for twist in twists { text.push_char(twist.symbol) }
   }
@@ -101,7 +137,7 @@ test "a character that means nothing is refused wherever it is" (char: Char) {
     }
   }
 
-  if not `~/\!._123456789?()abc+-%'`.char_list().has(char) {
+  if not `~/\!._123456789?()abc+-%'*`.char_list().has(char) {
     for at in 0..=rule.size {
       expect read_habit(inserted(rule, at, char)) fails Mistake { .. }
     }
