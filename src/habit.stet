@@ -24,9 +24,11 @@ pub table Twist | symbol: Char {
   upside_down   | '%'
   longer        | '_'
   clipped       | '\''
+  backward      | '<'
 }
 
-// A voice that's pushed past the top or the bottom of its range stays there.
+// A voice that's pushed past the top or the bottom of its range stays there. Singing backward
+// changes the order of a run, and none of its notes.
 fn Twist.applied_to(self, sound: Sound) -> Sound {
   claim result.mark == match (self, sound.mark) {
     (:upside_down, :rise) => Mark.fall
@@ -38,13 +40,13 @@ fn Twist.applied_to(self, sound: Sound) -> Sound {
     :higher => result.pitch == sound.pitch + 1 or result.pitch == sound.pitch == 9
     :lower => result.pitch == sound.pitch - 1 or result.pitch == sound.pitch == 1
     :upside_down => result.pitch + sound.pitch == 10
-    :longer | :clipped => result.pitch == sound.pitch
+    :longer | :clipped | :backward => result.pitch == sound.pitch
   }
 
   claim result.beats == match self {
     :longer => sound.beats + 1
     :clipped => 1
-    :higher | :lower | :upside_down => sound.beats
+    :higher | :lower | :upside_down | :backward => sound.beats
   }
 
   match self {
@@ -53,6 +55,7 @@ fn Twist.applied_to(self, sound: Sound) -> Sound {
     :upside_down => sound.upside_down()
     :longer => Sound { ..sound, beats: sound.beats + 1 }
     :clipped => Sound { ..sound, beats: 1 }
+    :backward => sound
   }
 }
 
@@ -68,14 +71,17 @@ fn Echo.of(self, heard: Sound) -> Sound {
 
 // Whether it's written as a bare mark or with its pitch too, and not in terms of one heard note.
 fn Echo.is_spelled_out(self) -> Bool {
-  not @is_run and @mark is not none and (@pitch is not none or @twists.is_empty())
+  not @is_run
+    and @mark is not none
+    and (@pitch is not none or @twists.all(twist => twist is :backward))
 }
 
 // Returns what it sings, where `heard[start..end]` is what was heard in its source's place.
 fn Echo.sing(self, heard: [Note], start: Size, end: Size) -> List<Sung> {
   is_spelled_out = @is_spelled_out()
+  is_forward = @is_run and @twists.count(twist => twist is :backward) % 2 == 0
   List.filled_by(if @is_run { end - start } else { 1 }, offset => {
-    source = if @is_run { start + offset } else { end - 1 }
+    source = if is_forward { start + offset } else { end - 1 - offset }
     Sung { sound: @of(heard[source].sound), source, is_spelled_out }
   })
 }

@@ -103,6 +103,20 @@ test "a run's colors go by the notes that each match heard and sang" {
   expect sung("~ ? > ~3", "~1 ~3") == "~3"
 }
 
+test "< reverses a run from anywhere among the twists, and two cancel" {
+  expect sung("(?*) > a<", `/1 ~2 \3_ . !4`) == `[\3_] ~2 [/1] . !4`
+  expect sung("?* > a{each("<+_", "+<_", "+_<", "<+<_<")}", "/1 ~2") == "[~3_] [/2_]"
+  expect sung("?* > a<<", "/1 ~2") == "/1 ~2"
+}
+
+test "< does nothing to a single note, or to its color" {
+  twist = each("", "<", "<<")
+  expect sung("! ! ~ > !{twist} !{twist}", "!1 !2 ~3") == "!1 !2"
+  expect sung("/ ! / > /{twist} !{twist} ~ ~", "/1 ! /1") == "/1 !5 [~1] [~1]"
+  expect sung("/ ! / > !{twist} /{twist}", "/1 ! /1") == "!5 /1"
+  expect sung("/* > ?{twist}", "/1 /2") == "/2"
+}
+
 // Few pitches, so that equal notes are common.
 type LowPitch = Pitch where it <= 2
 

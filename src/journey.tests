@@ -1,4 +1,4 @@
-import ./songs { pacific }
+import ./songs { Phrase, pacific }
 
 test "mistakes pile up, and a note keeps its last changer as its author" {
   versions = travel(chart.read("~3 /4 !2\nA: / > / /\nB:\nC: ?) > a%\nD: ~ > ~3"))
@@ -28,6 +28,14 @@ test "a note that could be either of two wears the color of the earlier" {
   versions = travel(chart.read("!5 !4 ~5\nA: !4 > !5\nB: ? ? ? > / / !5 ~5"))
   expect versions[1].notes.map(note => note.author) == [0, 1, 0]
   expect versions[2].notes.map(note => note.author) == [2, 2, 0, 0]
+}
+
+test "two islands that sing every phrase backwards give back the tune" (
+  opening: Phrase,
+  ending: Phrase,
+) {
+  versions = travel(chart.read("{songs.file(opening, ending, [])}\nA: (?*) > a<\nB: (?*) > a<"))
+  expect song.written(versions[2].notes) == song.written(versions[0].notes)
 }
 
 test "a song can die out" {

@@ -18,6 +18,93 @@ test "each version is printed, and the journey is saved" with scenarios {
   })
 }
 
+fn expect_printed(text: Str, lines: Str) {
+  with_song(text, () => {
+    expect run_command("song out") == CommandResult { stdout: "{lines}\n" }
+  })
+}
+
+test "phrases are sung backwards, and repeated" with scenarios {
+  text = """
+    ~3_ /4 \\6 ._ !2 ~9__ . /1
+    Fiji: (?*) > a<
+    Tonga: (?*) > a<
+    Samoa: (?*) > a .' a+
+    """
+  lines = """
+    Humpback: ~3_ /4 \\6 ._ !2 ~9__ . /1
+    Fiji: \\6 /4 ~3_ ._ ~9__ !2 . /1
+    Tonga: ~3_ /4 \\6 ._ !2 ~9__ . /1
+    Samoa: ~3_ /4 \\6 . ~4_ /5 \\7 ._ !2 ~9__ . !3 ~9__ . /1 . /2
+    """
+  expect_printed(text, lines)
+}
+
+test "runs share a phrase, each taking all that it can" with scenarios {
+  text = """
+    ~1 !2 /3 !4 \\5 !6 . !7 ~8 . /1 /2 /3 /4
+    Fiji: ?* ! ?* > c b a
+    Tonga: /* /*) > b% a
+    Niue: ?* ?) > b a<<
+    """
+  lines = """
+    Humpback: ~1 !2 /3 !4 \\5 !6 . !7 ~8 . /1 /2 /3 /4
+    Fiji: \\5 !6 !4 ~1 !2 /3 . !7 ~8 . /1 /2 /3 /4
+    Tonga: \\5 !6 !4 ~1 !2 /3 . !7 ~8 . \\6 /1 /2 /3
+    Niue: /3 \\5 !6 !4 ~1 !2 . ~8 !7 . /3 \\6 /1 /2
+    """
+  expect_printed(text, lines)
+}
+
+test "a run is sung whole, or lends its last note" with scenarios {
+  text = """
+    !1 !2 !3 /2 /4_ ~7 !8 ~3_ ~3__ ~3 ~4_
+    Fiji: ! !* > a
+    Tonga: /* ~ > /%<_ \\ ~< !
+    Samoa: ~3_* > ? / ~9'
+    """
+  lines = """
+    Humpback: !1 !2 !3 /2 /4_ ~7 !8 ~3_ ~3__ ~3 ~4_
+    Fiji: !1 /2 /4_ ~7 !8 ~3_ ~3__ ~3 ~4_
+    Tonga: !1 \\6__ \\8_ \\7 ~7 !7 !8 ~3_ ~3__ ~3 ~4_
+    Samoa: !1 \\6__ \\8_ \\7 ~7 !7 !8 ~3__ /3__ ~9 ~9 ~3 ~4_
+    """
+  expect_printed(text, lines)
+}
+
+test "runs can be dropped, and can be of rests" with scenarios {
+  text = """
+    !1 ~2 /3 . ._ ~4 !5 /6 . .__ \\7 \\8 . !9 ~1
+    Fiji: (! ?* .* >
+    Tonga: (?* .* ?*) > c b< a
+    Samoa: ?* >
+    Niue: .* >
+    """
+  lines = """
+    Humpback: !1 ~2 /3 . ._ ~4 !5 /6 . .__ \\7 \\8 . !9 ~1
+    Fiji: ~4 !5 /6 . .__ \\7 \\8 . !9 ~1
+    Tonga: \\7 \\8 .__ . ~4 !5 /6 . !9 ~1
+    Samoa: .__ . .
+    Niue: (silence)
+    """
+  expect_printed(text, lines)
+}
+
+test "a star on the right and a pitch for a run of rests are reported" with scenarios {
+  (text, message) = each(
+    (
+      "~1 !2 !3\nFiji: !* > a*",
+      `2:13: expected a note to sing: ~ / \ ! . ? or a letter, but found '*'`,
+    ),
+    ("~1 . . !3\nFiji: ~* .* > a b3", "2:18: a rest has no pitch"),
+  )
+
+  with_song(text, () => {
+    expect run_command("song out")
+      == CommandResult { exit_code: 1, stderr: "whalesong: song:{message}\n" }
+  })
+}
+
 test "a mistake is reported with its place" with scenarios {
   with_song("/3\nTonga: / /", () => {
     expect run_command("song out") == CommandResult {

@@ -92,6 +92,23 @@ test "a star goes straight after a note on the left, and is pointed out anywhere
   }
 }
 
+test "a < goes among the twists on the right, and is pointed out anywhere else" {
+  (tune, rule) = ("~3_ / .", "(? /2_ .*) > c+' a !3")
+  for at in 0..=tune.size {
+    expect read_sounds(inserted(tune, at, '<')) fails Mistake(mistake) and mistake.column == at + 1
+  }
+
+  for at in 0..=rule.size {
+    text = inserted(rule, at, '<')
+    if at is 14 | 15 | 16 | 18 | 21 {
+      expect read_habit(text) succeeds
+    } else {
+      column = if at == 20 { at + 2 } else { at + 1 }  // A pitch can't follow a twist.
+      expect read_habit(text) fails Mistake(mistake) and mistake.column == column
+    }
+  }
+}
+
 type Listened = List<(Mark?, Pitch?, FewBeats, Bool)> where 1 <= it.size <= 26
 
 test "a habit reads back as it was written" (
@@ -137,7 +154,7 @@ test "a character that means nothing is refused wherever it is" (char: Char) {
     }
   }
 
-  if not `~/\!._123456789?()abc+-%'*`.char_list().has(char) {
+  if not `~/\!._123456789?()abc+-%'*<`.char_list().has(char) {
     for at in 0..=rule.size {
       expect read_habit(inserted(rule, at, char)) fails Mistake { .. }
     }
