@@ -1,3 +1,5 @@
+import random
+import ./model { Left, Right, Rule }
 import ./notation { Cursor }
 import ./song { Mark, Pitch }
 
@@ -159,4 +161,43 @@ test "a habit can drop notes, even all of them" {
 test "a version that outgrows its room is refused" {
   expect misheard("? > a a", "~ ~", 4) is not none
   expect misheard("? > a a", "~ ~", 3) is none
+}
+
+fn pick<T: Copy>(edit rng: random.Rng, choices: [T]) -> T { choices[rng.below(choices.size)] }
+
+// Wide filters and few kinds of note, so that most habits match and many colors are tied.
+fn random_rule(edit rng: random.Rng) -> Rule {
+  var rule = Rule { opens: rng.below(4) == 0, left: [], closes: rng.below(4) == 0, right: [] }
+  for _ in 0..1 + rng.below(3) {
+    mark = pick<Mark?>(edit rng, [none, none, none, :rise, :click, :rest])
+    pitch: Pitch? = if mark != :rest and rng.below(8) == 0 { 5 } else { none }
+    rule.left.push(Left { mark, pitch, is_held: rng.below(12) == 0, is_run: rng.below(3) > 0 })
+  }
+
+  symbols = "{"abc"[..rule.left.size]}a?/!.".char_list()
+  for place in 0..rng.below(5) {
+    twists = pick<Str>(edit rng, ["", "", "", "", "<", "<", "<<", "%", "+<", "<-", "_", "'<%"])
+    rule.right.push(Right { symbol: pick(edit rng, symbols), pitch: none, twists })
+    if rng.below(4) == 0 and not rule.sings_a_rest(place) { rule.right[place].pitch = 5 }
+  }
+
+  rule
+}
+
+fn random_sound(edit rng: random.Rng) -> Sound {
+  mark = pick<Mark>(edit rng, [:rise, :rise, :click, :click, :click, :rest])
+  Sound(mark, pick<Pitch>(edit rng, [4, 5, 5]), pick<Int>(edit rng, [1, 1, 1, 1, 2]))
+}
+
+test "a habit sings the notes and colors that the slow model does" (seed: u64) {
+  var rng = random.new(seed)
+  for _ in 0..100 {
+    rule = random_rule(edit rng)
+    taught = List.filled_by(rng.below(9), at => Note { sound: random_sound(edit rng), author: at })
+    var line = Cursor(rule.written(), 1)
+    habit = line.habit() else panic("a rule is never blank")
+    version = rule.mishear(taught, 99)
+    expect habit.mishear(taught, 99, version.size) == version
+    if version.size > 0 { expect habit.mishear(taught, 99, version.size - 1) is none }
+  }
 }
