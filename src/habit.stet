@@ -76,11 +76,16 @@ fn Echo.is_spelled_out(self) -> Bool {
     and (@pitch is not none or @twists.all(twist => twist is :backward))
 }
 
+// How many notes it sings, if that many were heard in its source's place.
+fn Echo.length(self, heard: Int) -> Int {
+  if @is_run { heard } else { 1 }
+}
+
 // Returns what it sings, where `heard[start..end]` is what was heard in its source's place.
 fn Echo.sing(self, heard: [Note], start: Size, end: Size) -> List<Sung> {
   is_spelled_out = @is_spelled_out()
   is_forward = @is_run and @twists.count(twist => twist is :backward) % 2 == 0
-  List.filled_by(if @is_run { end - start } else { 1 }, offset => {
+  List.filled_by(@length(end - start), offset => {
     source = if is_forward { start + offset } else { end - 1 - offset }
     Sung { sound: @of(heard[source].sound), source, is_spelled_out }
   })
@@ -93,6 +98,10 @@ pub data Habit {
   must_close_phrase: Bool,
   echoes: List<Echo>,
 } where filters.size > 0 and every echo in echoes { echo.source < filters.size }
+
+fn Habit.answer_length(self, bounds: [Int]) -> Int {
+  @echoes.sum(echo => echo.length(bounds[echo.source + 1] - bounds[echo.source]))
+}
 
 // Returns what the island sings in place of the notes that triggered its habit.
 fn Habit.answer(self, taught: [Note], bounds: [Int]) -> List<Sung> {
@@ -166,6 +175,8 @@ pub fn Habit.mishear(self, taught: [Note], island: Singer, max_notes: Size) -> L
     }
 
     if @match_at(taught, run_starts, at) is some(bounds) {
+      // One answer can be many times as long as the song, so it's measured before it's sung.
+      if sung.size + @answer_length(bounds) > max_notes { return none }
       end = bounds[@filters.size]
       sung.append(credit.attribute(taught[at..end], @answer(taught, bounds), island))
       at = end

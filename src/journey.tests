@@ -49,6 +49,16 @@ test "a song that doubles forever is stopped at the island that overfills the WA
   expect travel(chart.read(text)) fails TooLong { name: "16" }
 }
 
+test "a phrase that doubles is stopped there too, whatever its islands listen for" {
+  var text = "~1 /2"
+  for number in 1..=13 { text.add("\nIsle {number}: ?* > a a") }
+  near_miss = "Fiji: ?* ?* ?* ?* ?* ! > a\nTonga: (?*) > a< !\nSamoa: (?*) > a a\nNiue:"
+  expect travel(chart.read("{text}\n{near_miss}")) fails TooLong { name: "Samoa" }
+
+  twenty_times = "Fiji: (?*) > ~1 a< /2 a\nTonga: ?* >{" a".repeat(20)}"
+  expect travel(chart.read("{text}\n{twenty_times}")) fails TooLong { name: "Tonga" }
+}
+
 test "the longest song fits, and one more beat doesn't" {
   expect travel(chart.read("~" + "_".repeat(max_beats - 1))).size == 1
   expect travel(chart.read("~" + "_".repeat(max_beats))) fails TooLong { name: "Humpback" }
