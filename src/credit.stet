@@ -1,4 +1,6 @@
 // Works out which of the notes that an island heard have come through its habit unchanged.
+part best_credit
+
 import ./song { Note, Singer, Sound }
 
 // One note of an island's answer, which was made from the heard note at `source`. One that the
@@ -28,8 +30,40 @@ spec fn is_fair(origins: [Size?], heard: [Note], answer: [Sung]) -> Bool {
 
 spec fn kept(origins: [Size?]) -> Int { origins.count(origin => origin is not none) }
 
-// What it's worth to keep a sung note as the heard note at `at`. Keeping one more note outweighs
-// keeping them all as the very notes they were made from.
+// How many of the first `places` sung notes are kept as the very notes they were made from.
+spec fn kept_as_made(origins: [Size?], answer: [Sung], places: Int) -> Int {
+  require 0 <= places <= origins.size and places <= answer.size
+  claim 0 <= result <= places
+
+  if places == 0 { return 0 }
+  is_as_made = origins[places - 1] is some(at) and at == answer[places - 1].source
+  kept_as_made(origins, answer, places - 1) + if is_as_made { 1 } else { 0 }
+}
+
+// Whether the first sung note on which they differ is kept by `origins`, and by `other` only as a
+// later heard note or not at all.
+spec fn keeps_sooner(origins: [Size?], other: [Size?]) -> Bool {
+  require origins.size == other.size
+
+  any place in 0..origins.size {
+    every earlier in 0..place { origins[earlier] == other[earlier] }
+      and origins[place] is some(at)
+      and (if other[place] is some(other_at) { at < other_at })
+  }
+}
+
+// The rules for choosing which notes keep their colors, each of which settles the last one's ties.
+spec fn is_better(origins: [Size?], other: [Size?], answer: [Sung]) -> Bool {
+  require origins.size == other.size == answer.size
+
+  if kept(origins) != kept(other) { return kept(origins) > kept(other) }
+  as_made = kept_as_made(origins, answer, answer.size)
+  other_as_made = kept_as_made(other, answer, answer.size)
+  if as_made != other_as_made { return as_made > other_as_made }
+  keeps_sooner(origins, other)
+}
+
+// Keeping one more note is worth more than keeping them all as the very notes they were made from.
 fn Sung.worth_as(self, at: Size, answer_size: Size) -> Int {
   answer_size + if @source == at { 2 } else { 1 }
 }
@@ -42,29 +76,73 @@ type Step = keep | pass_heard | pass_sung
 // can be kept from there. A long phrase takes little room, as each of its notes has just one step.
 data Choices { first: Size, steps: List<Step>, most: Int }
 
-// The most that can be kept of the sung notes so far, from each heard note on. What's true of one
-// heard note is carried back to those before it only when they're needed, since doing that for each
-// note of a phrase would take time in the square of its length.
-data Prospects { most: List<Int>, first_settled: Size }
+// Returns the best step at any heard note, given that `wanted` is the most to be kept from there.
+fn Choices.step(self, at: Size, wanted: Int) -> Step {
+  if at >= @first + @steps.size { return :pass_sung }
+  if at >= @first { return @steps[at - @first] }
+  if @steps[0] is not :pass_sung and @most == wanted { :pass_heard } else { :pass_sung }
+}
+
+// The most that can be kept of the sung notes from `place` on, from each heard note on. What's true
+// of one heard note is carried back to those before it only when they're needed, since doing that
+// for each note of a phrase would take time in the square of its length.
+type Prospects { heard: [Note], answer: [Sung], place: Size, most: List<Int>, first_settled: Size }
+  claim @most.size == @heard.size + 1 and @first_settled <= @heard.size and @place <= @answer.size
+  claim every at in @first_settled..@most.size { @most[at] == most(@heard, @answer, @place, at) }
+  claim every at in 0..@first_settled {
+    most(@heard, @answer, @place, at) == max(@most[at], most(@heard, @answer, @place, at + 1))
+  }
+
+fn Prospects.new(heard: [Note], answer: [Sung]) -> Prospects {
+  most = List.filled(heard.size + 1, 0)
+  Prospects { heard, answer, place: answer.size, most, first_settled: 0 }
+}
 
 fn Prospects.settle(edit self, first: Size) {
-  for at in reverse first..@first_settled { @most[at] = max(@most[at], @most[at + 1]) }
+  require first <= @heard.size
+  claim @first_settled == first and @place == old @place
+  claim @heard == old @heard and @answer == old @answer
+
+  for at in reverse first..@first_settled {
+    invariant @most.size == @heard.size + 1
+    invariant every done in at..@most.size { @most[done] == most(@heard, @answer, @place, done) }
+    invariant every left in 0..at { @most[left] == (old @most)[left] }
+
+    @most[at] = max(@most[at], @most[at + 1])
+  }
+
   @first_settled = first
 }
 
-// Takes in the sung note at `place`, which comes just before those that are already counted.
-fn Prospects.add(edit self, heard: [Note], answer: [Sung], place: Size) -> Choices {
-  sung = answer[place]
-  (first, end) = if sung.is_spelled_out { (0, heard.size) } else { (sung.source, sung.source + 1) }
-  @settle(first)
+// Takes in the sung note just before those that are already counted.
+fn Prospects.add_earlier(edit self) -> Choices {
+  require @place > 0
+  claim @place == old @place - 1 and @heard == old @heard and @answer == old @answer
+  claim result.are_best(@heard, @answer, @place)
 
+  place = @place - 1
+  sung = @answer[place]
+  (first, end) = if sung.is_spelled_out { (0, @heard.size) } else { (sung.source, sung.source + 1) }
+  @settle(first)
+  proof nothing_to_be(@heard, @answer, place, end)
+
+  spec before = @most
   var steps = List.filled(end - first, Step.pass_sung), step = Step.pass_sung
   var after = @most[end]
   for at in reverse first..end {
-    keeping = after + sung.worth_as(at, answer.size)
+    invariant @most.size == @heard.size + 1 and steps.size == end - first
+    invariant every done in at..@most.size { @most[done] == most(@heard, @answer, place, done) }
+    invariant every left in 0..at { @most[left] == before[left] }
+    invariant after == most(@heard, @answer, place + 1, at)
+    invariant step == best_step(@heard, @answer, place, at)
+    invariant every done in at..end {
+      steps[done - first] == best_step(@heard, @answer, place, done)
+    }
+
+    keeping = after + sung.worth_as(at, @answer.size)
     after = @most[at]
     best = max(@most[at], @most[at + 1])
-    if can_be(sung, heard[at], at) and keeping >= best {
+    if can_be(sung, @heard[at], at) and keeping >= best {
       step = :keep
       @most[at] = keeping
     } else {
@@ -75,22 +153,8 @@ fn Prospects.add(edit self, heard: [Note], answer: [Sung], place: Size) -> Choic
     steps[at - first] = step
   }
 
+  @place = place
   Choices { first, steps, most: @most[first] }
-}
-
-// Returns the earliest heard note from `at` on that the sung note can be, if `wanted` can then
-// still be kept in all.
-fn Choices.origin(self, at: Size, wanted: Int) -> Size? {
-  if at < @first and @most < wanted { return none }
-  for from in max(at, @first)..@first + @steps.size {
-    match @steps[from - @first] {
-      :keep => return from
-      :pass_sung => return none
-      :pass_heard => {}
-    }
-  }
-
-  none
 }
 
 // For a habit that adds or drops notes, so that the places don't line up.
@@ -100,22 +164,64 @@ fn line_up(heard: [Note], answer: [Sung]) -> Origins {
   // The island never gets a note that it needn't have touched.
   claim every other: Origins {
     if is_fair(other, heard, answer) { kept(other) <= kept(result) }
+  } by {
+    if is_fair(other, heard, answer) and other != result {
+      none_is_as_good(result, other, heard, answer)
+    }
   }
 
-  var prospects = Prospects { most: List.filled(heard.size + 1, 0), first_settled: 0 }
-  var plan = List<Choices>()
-  for place in reverse 0..answer.size { plan.push(prospects.add(heard, answer, place)) }
-  prospects.settle(0)
+  // The rules leave no choice open.
+  claim every other: Origins {
+    if is_fair(other, heard, answer) and other != result { is_better(result, other, answer) }
+  } by {
+    if is_fair(other, heard, answer) and other != result {
+      none_is_as_good(result, other, heard, answer)
+    }
+  }
 
-  var origins = List<Size?>(), at = 0, wanted = prospects.most[0]
-  for place, sung in answer {
-    origin = plan[answer.size - 1 - place].origin(at, wanted)
-    if origin is some(from) {
-      at = from + 1
-      wanted -= sung.worth_as(from, answer.size)
+  claim every place, origin in result { origin == chosen(heard, answer, place) }
+
+  var prospects = Prospects(heard, answer), plan = List<Choices>()
+  while prospects.place > 0 {
+    invariant prospects.heard == heard and prospects.answer == answer
+    invariant plan.size == answer.size - prospects.place
+    invariant every done, choices in plan {
+      choices.are_best(heard, answer, answer.size - 1 - done)
     }
 
-    origins.push(origin)
+    plan.push(prospects.add_earlier())
+  }
+
+  prospects.settle(0)
+  var origins = List<Size?>(), at = 0, wanted = prospects.most[0]
+  for place, sung in answer {
+    invariant 0 <= at <= heard.size and is_fair(origins, heard, answer[..place])
+    invariant every origin in origins {
+      if origin is some(from) { from < at }
+    }
+
+    invariant at == first_free(heard, answer, place) and wanted == most(heard, answer, place, at)
+    invariant every done, origin in origins { origin == chosen(heard, answer, done) }
+
+    choices = plan[answer.size - 1 - place]
+    spec first = at
+    while choices.step(at, wanted) is :pass_heard {
+      invariant first <= at <= heard.size and wanted == most(heard, answer, place, at)
+      invariant best_origin(heard, answer, place, at) == best_origin(heard, answer, place, first)
+      invariant at == first or best_origin(heard, answer, place, at) is not none
+
+      proof step_is_best(choices, heard, answer, place, at, wanted)
+      at += 1
+    }
+
+    proof step_is_best(choices, heard, answer, place, at, wanted)
+    if choices.step(at, wanted) is :keep {
+      origins.push(at)
+      wanted -= sung.worth_as(at, answer.size)
+      at += 1
+    } else {
+      origins.push(none)
+    }
   }
 
   origins
@@ -131,8 +237,29 @@ fn origins_of(heard: [Note], answer: [Sung]) -> Origins {
   })
 }
 
+// The author of a note of an island's answer. line_up's claims say what's chosen.
+spec fn author_of(heard: [Note], answer: [Sung], place: Int, island: Singer) -> Singer {
+  require 0 <= place < answer.size
+
+  if answer.size == heard.size {
+    return if answer[place].sound == heard[place].sound { heard[place].author } else { island }
+  }
+
+  if chosen(heard, answer, place) is some(at) { heard[at].author } else { island }
+}
+
+pub spec fn credited(heard: [Note], answer: [Sung], island: Singer) -> [Note] {
+  claim result.size == answer.size
+
+  range_list(0, answer.size).map(place => Note {
+    sound: answer[place].sound,
+    author: author_of(heard, answer, place, island),
+  })
+}
+
 // Gives each note of an island's answer its author.
 pub fn attribute(heard: [Note], answer: [Sung], island: Singer) -> List<Note> {
+  claim result == credited(heard, answer, island)
   claim result.size == answer.size
     and every place, note in result { note.sound == answer[place].sound }
   claim if answer.size == heard.size {
