@@ -1,5 +1,5 @@
 // An island's one way of mishearing a song: when it hears this, it sings that.
-part matching
+part matching, longest_fit
 
 import ./credit { Sung }
 import ./song { Beats, Mark, Note, Pitch, Singer, Sound }
@@ -81,8 +81,29 @@ fn Echo.length(self, heard: Int) -> Int {
   if @is_run { heard } else { 1 }
 }
 
-// Returns what it sings, where `heard[start..end]` is what was heard in its source's place.
+// The heard note that's sung at `offset`, where `start..end` were heard in its source's place.
+spec fn Echo.source_at(self, start: Int, end: Int, offset: Int) -> Int {
+  if not @is_run { return end - 1 }
+  if @twists.count_of(:backward) % 2 == 1 { end - 1 - offset } else { start + offset }
+}
+
+spec fn Echo.sung(self, heard: [Note], start: Int, end: Int) -> [Sung] {
+  require 0 <= start < end <= heard.size <= Size.max_items()
+  claim result.size == if @is_run { end - start } else { 1 }
+
+  range_list(0, if @is_run { end - start } else { 1 }).map(offset => Sung {
+    sound: @of(heard[@source_at(start, end, offset)].sound),
+    source: @source_at(start, end, offset),
+    is_spelled_out: not @is_run
+      and @mark is not none
+      and (@pitch is not none or every twist in @twists { twist is :backward }),
+  })
+}
+
 fn Echo.sing(self, heard: [Note], start: Size, end: Size) -> List<Sung> {
+  require start < end <= heard.size
+  claim result == @sung(heard, start, end)
+
   is_spelled_out = @is_spelled_out()
   is_forward = @is_run and @twists.count(twist => twist is :backward) % 2 == 0
   List.filled_by(@length(end - start), offset => {
@@ -99,29 +120,55 @@ pub data Habit {
   echoes: List<Echo>,
 } where filters.size > 0 and every echo in echoes { echo.source < filters.size }
 
+// What the first `count` echoes sing in place of a match.
+spec fn Habit.answered(self, taught: [Note], bounds: [Int], count: Int) -> [Sung] {
+  require @divides(taught, bounds) and 0 <= count <= @echoes.size
+  claim result.size == @echoes[..count].sum(echo => if echo.is_run {
+    bounds[echo.source + 1] - bounds[echo.source]
+  } else {
+    1
+  })
+
+  if count == 0 { return [] }
+  echo = @echoes[count - 1]
+  first = bounds[0]
+  heard = taught[first..bounds[@filters.size]]
+  @answered(taught, bounds, count - 1)
+    + echo.sung(heard, bounds[echo.source] - first, bounds[echo.source + 1] - first)
+}
+
 fn Habit.answer_length(self, bounds: [Int]) -> Int {
   @echoes.sum(echo => echo.length(bounds[echo.source + 1] - bounds[echo.source]))
 }
 
 // Returns what the island sings in place of the notes that triggered its habit.
 fn Habit.answer(self, taught: [Note], bounds: [Int]) -> List<Sung> {
+  proved require @divides(taught, bounds)
+  claim result == @answered(taught, bounds, @echoes.size)
+
   first = bounds[0]
   heard = taught[first..bounds[@filters.size]]
-  @echoes.flat_map(echo => {
-    echo.sing(heard, bounds[echo.source] - first, bounds[echo.source + 1] - first)
-  })
+  var answer = List<Sung>()
+  for done, echo in @echoes {
+    invariant answer == @answered(taught, bounds, done)
+
+    answer.append(echo.sing(heard, bounds[echo.source] - first, bounds[echo.source + 1] - first))
+  }
+
+  answer
 }
 
 // What the habit makes of the song from `at` on. A note outside a match is passed on as it was
 // taught, author and all.
 pub spec fn Habit.rewritten(self, taught: [Note], at: Int, island: Singer) -> [Note] {
+  require taught.size <= Size.max_items()
   decreases taught.size - at
 
   if at < 0 or at >= taught.size { return [] }
   if not @matches_at(taught, at) { return [taught[at]] + @rewritten(taught, at + 1, island) }
-  bounds = @longest_fit(taught, at, @filters.size)
+  bounds = @longest_fit(taught, at)
   end = bounds[@filters.size]
-  credit.attribute(taught[at..end], @answer(taught, bounds), island)
+  credit.credited(taught[at..end], @answered(taught, bounds, @echoes.size), island)
     + @rewritten(taught, end, island)
 }
 
@@ -178,6 +225,7 @@ pub fn Habit.mishear(self, taught: [Note], island: Singer, max_notes: Size) -> L
       // One answer can be many times as long as the song, so it's measured before it's sung.
       if sung.size + @answer_length(bounds) > max_notes { return none }
       end = bounds[@filters.size]
+      proof single_notes_line_up(self, taught, at)
       sung.append(credit.attribute(taught[at..end], @answer(taught, bounds), island))
       at = end
     } else {

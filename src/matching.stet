@@ -8,43 +8,18 @@ spec fn is_between_phrases(notes: [Note], at: Int) -> Bool {
   at < 0 or at >= notes.size or notes[at].sound.mark is :rest
 }
 
-// Whether the places from `place` on can be made to fit the notes from `at` on.
-spec fn Habit.can_fit(self, taught: [Note], place: Int, at: Int) -> Bool {
-  require 0 <= place and 0 <= at
-  decreases taught.size - at
-
-  if place >= @filters.size {
-    return not @must_close_phrase or is_between_phrases(taught, at)
-  }
-
-  at < taught.size
-    and @filters[place].accepts(taught[at].sound)
-    and (@can_fit(taught, place + 1, at + 1)
-      or (@filters[place].is_run and @can_fit(taught, place, at + 1)))
+spec fn Filter.takes(self, taught: [Note], start: Int, end: Int) -> Bool {
+  0 <= start < end <= taught.size
+    and (@is_run or end == start + 1)
+    and every at in start..end { @accepts(taught[at].sound) }
 }
 
-spec fn Habit.matches_at(self, taught: [Note], at: Int) -> Bool {
-  0 <= at
-    and (not @must_open_phrase or is_between_phrases(taught, at - 1))
-    and @can_fit(taught, 0, at)
-}
-
-// Where a place ends that has taken the note at `at`, if it takes as many more as it can.
-spec fn Habit.longest_end(self, taught: [Note], place: Int, at: Int) -> Int {
-  require 0 <= place < @filters.size and 0 <= at
-  decreases taught.size - at
-
-  if not (@filters[place].is_run and @can_fit(taught, place, at + 1)) { return at + 1 }
-  @longest_end(taught, place, at + 1)
-}
-
-// The bounds of the first `places` places of the match at `at`.
-spec fn Habit.longest_fit(self, taught: [Note], at: Int, places: Int) -> [Int] {
-  require 0 <= places <= @filters.size and 0 <= at
-
-  if places == 0 { return [at] }
-  bounds = @longest_fit(taught, at, places - 1)
-  bounds + [@longest_end(taught, places - 1, bounds[places - 1])]
+// Whether this is one of the ways in which the habit can be laid over the song.
+spec fn Habit.is_fit(self, taught: [Note], bounds: [Int]) -> Bool {
+  bounds.size == @filters.size + 1
+    and (not @must_open_phrase or is_between_phrases(taught, bounds[0] - 1))
+    and (not @must_close_phrase or is_between_phrases(taught, bounds[@filters.size]))
+    and every place, filter in @filters { filter.takes(taught, bounds[place], bounds[place + 1]) }
 }
 
 // For each run, whether the rest of the habit fits if the run starts at each note, or at the song's
@@ -53,8 +28,14 @@ spec fn Habit.longest_fit(self, taught: [Note], at: Int, places: Int) -> [Int] {
 type RunStarts = List<List<Bool>>
 
 fn Habit.fits(self, taught: [Note], run_starts: RunStarts, first_place: Size, first: Size) -> Bool {
+  proved require first <= taught.size and @knows_runs(taught, run_starts, first_place)
+  claim result == @can_fit(taught, first_place, first)
+
   var at = first
   for place in first_place..@filters.size {
+    invariant 0 <= at <= taught.size
+    invariant @can_fit(taught, place, at) == @can_fit(taught, first_place, first)
+
     if @filters[place].is_run { return run_starts[place][at] }
     if at == taught.size or not @filters[place].accepts(taught[at].sound) { return false }
     at += 1
@@ -64,11 +45,20 @@ fn Habit.fits(self, taught: [Note], run_starts: RunStarts, first_place: Size, fi
 }
 
 fn Habit.run_starts(self, taught: [Note]) -> RunStarts {
+  claim @knows_runs(taught, result, 0)
+
   var run_starts = List.filled(@filters.size, List<Bool>())
   for place, filter in reverse @filters {
+    invariant @knows_runs(taught, run_starts, place)
+
     if not filter.is_run { continue }
     var can_start = List.filled(taught.size + 1, false)
     for at, note in reverse taught {
+      invariant can_start.size == taught.size + 1
+      invariant every done in at..can_start.size {
+        can_start[done] == @can_fit(taught, place, done)
+      }
+
       can_start[at] = filter.accepts(note.sound)
         and (can_start[at + 1] or @fits(taught, run_starts, place + 1, at + 1))
     }
@@ -81,13 +71,40 @@ fn Habit.run_starts(self, taught: [Note]) -> RunStarts {
 
 // Returns the match that starts at `at`, in which each run in turn is as long as it can be.
 fn Habit.match_at(self, taught: [Note], run_starts: RunStarts, at: Size) -> Bounds? {
+  proved require at < taught.size and @knows_runs(taught, run_starts, 0)
+  claim (result is not none) == @matches_at(taught, at)
+  claim if result is some(bounds) { bounds == @longest_fit(taught, at) }
+  claim if result is some(bounds) { bounds[0] == at and @is_fit(taught, bounds) } by {
+    longest_fit_is_a_fit(self, taught, at)
+  }
+
+  // If the runs can be made to fit in any way, there's a match, and none of them ends later.
+  claim every other: Bounds {
+    if @is_fit(taught, other) and other[0] == at {
+      result is some(bounds) and every place, bound in other { bound <= bounds[place] }
+    }
+  } by {
+    if @is_fit(taught, other) { no_fit_is_longer(self, taught, other, @filters.size) }
+  }
+
   if @must_open_phrase and at > 0 and not taught[at - 1].sound.is_rest() { return none }
   if not @fits(taught, run_starts, 0, at) { return none }
 
   var bounds: Bounds = [at], end = at
   for place, filter in @filters {
+    invariant bounds.size == place + 1 and end == @bound(taught, at, place)
+    invariant every done, bound in bounds { bound == @bound(taught, at, done) }
+    invariant 0 <= end <= taught.size and @can_fit(taught, place, end)
+
+    spec start = end
     end += 1
-    while filter.is_run and run_starts[place][end] { end += 1 }
+    while filter.is_run and run_starts[place][end] {
+      invariant start < end <= taught.size and @can_fit(taught, place, end - 1)
+      invariant @longest_end(taught, place, end - 1) == @longest_end(taught, place, start)
+
+      end += 1
+    }
+
     bounds.push(end)
   }
 
