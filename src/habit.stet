@@ -1,5 +1,5 @@
 // An island's one way of mishearing a song: when it hears this, it sings that.
-part matching, longest_fit
+part matching, longest_fit, backwards
 
 import ./credit { Sung }
 import ./song { Beats, Mark, Note, Pitch, Singer, Sound }

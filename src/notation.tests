@@ -109,6 +109,15 @@ test "a < goes among the twists on the right, and is pointed out anywhere else" 
   }
 }
 
+test "the habit that's proved to undo itself is the one that's written (?*) > a<" {
+  expect read_habit("(?*) > a<") == Habit {
+    filters: [Filter { mark: none, pitch: none, min_beats: 1, is_run: true }],
+    must_open_phrase: true,
+    must_close_phrase: true,
+    echoes: [Echo { source: 0, is_run: true, mark: none, pitch: none, twists: [:backward] }],
+  }
+}
+
 type Listened = List<(Mark?, Pitch?, FewBeats, Bool)> where 1 <= it.size <= 26
 
 test "a habit reads back as it was written" (
