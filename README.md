@@ -50,6 +50,7 @@ from left to right, and never to the same note twice.
 | `?` | any note but a rest |
 | `~3` | just that pitch |
 | `~_` | at least that many beats |
+| `!*` or `~3_*` | a run of one or more such notes in a row |
 | `(` first, or `)` last | the start or the end of a phrase |
 
 | On the right | It sings |
@@ -67,10 +68,31 @@ A note on the right can take a new pitch, as in `a9`, and then any of these twis
 | `%` | upside down: 3 becomes 7, and a rise becomes a fall |
 | `_` | a beat longer |
 | `'` | one beat long |
+| `<` | no different, but sings a run in reverse order. Two cancel |
 
-All the versions together may have 89,000 beats, since a WAV file holds only 6.7 hours. The command
-exits with 1 for more than that or for a mistake in the song, and with 2 for a wrong argument or
-trouble with a file.
+### Runs and phrases
+
+    Vanuatu: ! !* > a       # hears any string of clicks as one
+    Fiji:    (?*) > a<      # sings every phrase backwards
+    Tonga:   (?*) > a .' a  # repeats each phrase
+
+A `*` goes straight after a note on the left, following any pitch and `_`. So `.*` is a run of
+rests, and `(?*)` is a whole phrase. At the first note where a habit can match, its first run takes
+as many notes as it can while the rest still matches, `)` included. Then the second does, and so on.
+So `?* ! ?*` finds a phrase's last click that has a note on each side.
+
+A run counts as one place, on either side, and has one letter. A letter, mark or `?` that stands for
+it sings all of it, and a new pitch and twists apply to each of its notes. Singing it backwards
+doesn't change them, so a rise stays a rise. A mark or `?` that isn't on the left still sings one
+note, and borrows from a run's last.
+
+examples/phrases.song is a journey whose islands all work on runs and phrases.
+
+### The limit
+
+All the versions together may have 89,000 beats, since a WAV file holds only 6.7 hours. Phrases get
+there quickly, as `?* > a a` doubles one on each island. The command exits with 1 for more than that
+or for a mistake in the song, and with 2 for a wrong argument or trouble with a file.
 
 ## What's proved, and what's tested
 

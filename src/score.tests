@@ -27,6 +27,7 @@ test "any score reads back as the notes that were sung" (
 
 test "so does the example's, a long song's and a long chain's" {
   expect_to_read_back(songs.pacific)
+  expect_to_read_back(songs.phrases)
   expect_to_read_back(growing_and_shrinking(40))
   expect_to_read_back("/1 ~ !9" + List.filled_by(40, at => "\n{at}: (? ? > b a%").join(""))
 }

@@ -10,6 +10,7 @@ pub table Mishearing | habit: Str {
   forgets            | "? >"
   hushes             | "(? > ."
   fills              | ". > ~2"
+  reverses           | "(?*) > a<"
 }
 
 pub type Phrase = List<(Mark, Pitch, Bool)> where it.size <= 4
@@ -29,3 +30,4 @@ pub fn file(opening: Phrase, ending: Phrase, chain: Chain) -> Text {
 }
 
 pub const pacific: Str = embed "../examples/pacific.song"
+pub const phrases: Str = embed "../examples/phrases.song"

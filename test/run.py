@@ -32,6 +32,11 @@ names, seconds = travel(EXAMPLE.read_text(encoding="utf-8"))
 assert names == ["Grande Terre", "Tonga", "Samoa", "Niue", "Rarotonga", "Moorea", "Rapa Nui"], names
 assert 30 < seconds < 40, seconds
 
+# The other example's habits have < in them, which mustn't break the score.
+names, _ = travel(EXAMPLE.with_name("phrases.song").read_text(encoding="utf-8"))
+assert names == ["Vanuatu", "Fiji", "Tonga", "Niue", "Aitutaki", "Mangareva"], names
+assert "(?*) > a<" in [label.text for label in ElementTree.parse("out/score.svg").iter(SVG + "text")]
+
 odd = ["<Vavaʻu> & \"co\"", "]]>", "小笠原 🐋"]
 assert travel("~\n" + "".join(f"{name}: ?_ > a'%\n" for name in odd))[0] == odd
 assert travel("~")[0] == []
