@@ -23,14 +23,13 @@ spec fn Habit.matches_at(self, taught: [Note], at: Int) -> Bool {
 }
 
 spec fn Habit.knows_runs(self, taught: [Note], run_starts: RunStarts, first_place: Int) -> Bool {
-  0 <= first_place <= @filters.size
-    and run_starts.size == @filters.size
-    and every place in first_place..@filters.size {
-      if @filters[place].is_run {
-        run_starts[place].size == taught.size + 1
-          and every at, can_start in run_starts[place] { can_start == @can_fit(taught, place, at) }
-      }
+  0 <= first_place <= @filters.size and every place in first_place..@filters.size {
+    if @filters[place].is_run {
+      place < run_starts.size
+        and run_starts[place].size == taught.size + 1
+        and every at, can_start in run_starts[place] { can_start == @can_fit(taught, place, at) }
     }
+  }
 }
 
 // Where a place ends that starts at `at`, if it takes as many notes as it can.
@@ -106,6 +105,21 @@ proof fn no_fit_is_longer(habit: Habit, taught: [Note], bounds: [Int], last: Int
   no_fit_is_longer(habit, taught, bounds, last - 1)
   end = habit.bound(taught, bounds[0], last)
   if end < bounds[last] { fit_can_start(habit, taught, bounds, last - 1, end) }
+}
+
+proof fn needs_room(habit: Habit, taught: [Note], at: Int) {
+  claim if habit.matches_at(taught, at) { at + habit.filters.size <= taught.size }
+  claim if habit.matches_at(taught, at) and every filter in habit.filters { not filter.is_run } {
+    not habit.must_close_phrase or is_between_phrases(taught, at + habit.filters.size)
+  }
+
+  if not habit.matches_at(taught, at) { return }
+  end = habit.bound(taught, at, habit.filters.size)
+  prove at + habit.filters.size <= end <= taught.size
+    and habit.can_fit(taught, habit.filters.size, end)
+  prove if every filter in habit.filters { not filter.is_run } {
+    every place in 0..habit.filters.size + 1 { habit.bound(taught, at, place) == at + place }
+  }
 }
 
 proof fn single_notes_line_up(habit: Habit, taught: [Note], at: Int) {

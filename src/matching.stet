@@ -24,8 +24,12 @@ spec fn Habit.is_fit(self, taught: [Note], bounds: [Int]) -> Bool {
 
 // For each run, whether the rest of the habit fits if the run starts at each note, or at the song's
 // end. With that known, no way of sharing notes among the runs is ever tried twice. The place of a
-// single note has an empty list.
+// single note has an empty list, and there are no lists after the last run.
 type RunStarts = List<List<Bool>>
+
+fn Habit.can_end(self, taught: [Note], at: Size) -> Bool {
+  not @must_close_phrase or at == taught.size or taught[at].sound.is_rest()
+}
 
 fn Habit.fits(self, taught: [Note], run_starts: RunStarts, first_place: Size, first: Size) -> Bool {
   proved require first <= taught.size and @knows_runs(taught, run_starts, first_place)
@@ -41,13 +45,13 @@ fn Habit.fits(self, taught: [Note], run_starts: RunStarts, first_place: Size, fi
     at += 1
   }
 
-  not @must_close_phrase or at == taught.size or taught[at].sound.is_rest()
+  @can_end(taught, at)
 }
 
 fn Habit.run_starts(self, taught: [Note]) -> RunStarts {
   claim @knows_runs(taught, result, 0)
 
-  var run_starts = List.filled(@filters.size, List<Bool>())
+  var run_starts = List<List<Bool>>()
   for place, filter in reverse @filters {
     invariant @knows_runs(taught, run_starts, place)
 
@@ -63,6 +67,7 @@ fn Habit.run_starts(self, taught: [Note]) -> RunStarts {
         and (can_start[at + 1] or @fits(taught, run_starts, place + 1, at + 1))
     }
 
+    run_starts.grow_to(place + 1, [])
     run_starts[place] = can_start
   }
 
@@ -88,6 +93,12 @@ fn Habit.match_at(self, taught: [Note], run_starts: RunStarts, at: Size) -> Boun
   }
 
   if @must_open_phrase and at > 0 and not taught[at - 1].sound.is_rest() { return none }
+
+  // A long habit can often be ruled out by where it would end, without trying each of its notes.
+  shortest = at + @filters.size
+  proof needs_room(self, taught, at)
+  if shortest > taught.size { return none }
+  if run_starts.is_empty() and not @can_end(taught, shortest) { return none }
   if not @fits(taught, run_starts, 0, at) { return none }
 
   var bounds: Bounds = [at], end = at

@@ -27,6 +27,9 @@ expect_refused(LONGEST, "?* ? " * 9 + "~* !) > a")
 expect_refused(LONGEST, "?* " + "? " * 18 + "! > a")
 expect_refused("~" * 88_999 + "!", "~* " * 20 + ") > a")
 
+# A very long habit with no runs is ruled out by its end.
+expect_refused(LONGEST, "?" * 44_000 + ") > a")
+
 # Many short matches.
 expect_refused("~!" * 44_500, "~* !* > b< a<")
 
