@@ -101,15 +101,20 @@ or for a mistake in the song, and with 2 for a wrong argument or trouble with a 
 These hold for every song and chain of islands, once the file has been read.
 
 - **Changes.** Each island learns from its western neighbor, and one with no habit passes the song
-  on untouched. A habit matches just where its marks, pitches, lengths and phrase ends say. It
-  rewrites those stretches from left to right, and leaves every other note as it was. Each twist
-  does what the table says. Building a note from a heard one, a new mark or pitch and several twists
-  is only tested.
-- **Credit.** A note outside a match keeps its author. So does one that a habit leaves the same, in
-  the same place. If the habit adds or drops notes, as many unchanged ones keep their authors as can
-  do so in order. The rest are the island's. A note's author always sang that very note, and a
-  repeat never adds to anyone else's credit. Which heard notes a sung one can pass for, and which
-  of several it does, is only tested.
+  on untouched. A habit matches just where its marks, pitches, lengths, runs and phrase ends can be
+  made to fit, and no other fit from that note has a run that ends later. It rewrites those
+  stretches from left to right, and leaves every other note as it was. A run is sung whole, in order
+  or in reverse, and each twist does what the table says. Building a note from a heard one, a new
+  mark or pitch and several twists is only tested. So is finding the place that a letter, mark or
+  `?` stands for, which is part of reading the file.
+- **Backwards twice.** Two islands in a row with `(?*) > a<` give back the tune that the first was
+  taught, though not always in its colors.
+- **Credit.** Every note's author is proved exactly, however long its phrase. A note outside a match
+  keeps its author. If a match sings as many notes as it heard, so does one that sounds the same in
+  the same place. If it adds or drops notes, as many unchanged ones keep their authors as can do so
+  in order. Which heard notes a sung one can pass for, and how ties are settled, are just as
+  NOTES.md says. The rest are the island's. A note's author always sang that very note, and a repeat
+  never adds to anyone else's credit.
 - **Colors.** No two singers are given the same color, or the same hex code. That the first twenty
   look clearly different, and the first sixty a little, is only tested. Later ones can look alike.
 - **Score and sound follow the same notes, on the same beats.** A version has one tube for each
@@ -139,6 +144,9 @@ These hold for every song and chain of islands, once the file has been read.
   a score, sees its notes lit and measures its names.
 - The tune crosses from left to right, a song with no islands is in both ears, and the first eight
   singers have different accents.
+- Random habits give the same notes and colors as a slow model that tries every choice.
+- The hardest journeys that we know of, with the longest phrases and habits that nearly match
+  everywhere, are worked out in seconds. Their memory is only measured by hand.
 - Songs and habits read back as they were written, and mistakes are pointed out.
 - A crash or a second run never leaves a score beside another song's recording. A full disk, or a
   run that's stopped while it records, leaves the last journey as it was.
