@@ -85,13 +85,11 @@ proof fn comes_back(
   end = phrase_end(taught, at)
   if end == at {
     prove not habit.matches_at(taught, at)
-    prove sung[at] == taught[at]
-    prove not habit.matches_at(sung, at)
     comes_back(habit, taught, sung, at + 1, west, east)
   } else {
     reverses_one(habit, taught, at, end, west)
-    prove sung[end..] == habit.rewritten(taught, end, west)
-    prove every inside in at..end { sung[inside].sound == taught[end - 1 - (inside - at)].sound }
+
+    // The rest that ends the phrase stays put, so the second island hears the same phrase.
     prove if end < taught.size {
       not habit.matches_at(taught, end) and sung[end] == taught[end]
     }

@@ -125,7 +125,6 @@ proof fn step_is_best(
   claim choices.step(at, wanted) == best_step(heard, answer, place, at)
 
   if at < choices.first { waits_for_source(heard, answer, place, at, choices.first) }
-  if at >= choices.first + choices.steps.size { nothing_to_be(heard, answer, place, at) }
 }
 
 // What the first `places` sung notes keep.
@@ -199,8 +198,6 @@ proof fn ties_go_to_chosen(
   require keeps_from(other, place, first_free(heard, answer, place))
   decreases answer.size - place
   claim keeps_sooner(origins, other)
-
-  prove place < answer.size
 
   if origins[place] == other[place] {
     ties_go_to_chosen(origins, other, heard, answer, place + 1)

@@ -103,13 +103,7 @@ fn Prospects.settle(edit self, first: Size) {
   claim @first_settled == first and @place == old @place
   claim @heard == old @heard and @answer == old @answer
 
-  for at in reverse first..@first_settled {
-    invariant @most.size == @heard.size + 1
-    invariant every done in at..@most.size { @most[done] == most(@heard, @answer, @place, done) }
-    invariant every left in 0..at { @most[left] == (old @most)[left] }
-
-    @most[at] = max(@most[at], @most[at + 1])
-  }
+  for at in reverse first..@first_settled { @most[at] = max(@most[at], @most[at + 1]) }
 
   @first_settled = first
 }
@@ -126,13 +120,12 @@ fn Prospects.add_earlier(edit self) -> Choices {
   @settle(first)
   proof nothing_to_be(@heard, @answer, place, end)
 
-  spec before = @most
   var steps = List.filled(end - first, Step.pass_sung), step = Step.pass_sung
   var after = @most[end]
   for at in reverse first..end {
-    invariant @most.size == @heard.size + 1 and steps.size == end - first
     invariant every done in at..@most.size { @most[done] == most(@heard, @answer, place, done) }
-    invariant every left in 0..at { @most[left] == before[left] }
+
+    // What the later sung notes could keep after this heard one, before that was overwritten.
     invariant after == most(@heard, @answer, place + 1, at)
     invariant step == best_step(@heard, @answer, place, at)
     invariant every done in at..end {
@@ -174,6 +167,7 @@ fn line_up(heard: [Note], answer: [Sung]) -> Origins {
   claim every other: Origins {
     if is_fair(other, heard, answer) and other != result { is_better(result, other, answer) }
   } by {
+    // best_credit.stet has the argument.
     if is_fair(other, heard, answer) and other != result {
       none_is_as_good(result, other, heard, answer)
     }
@@ -183,7 +177,6 @@ fn line_up(heard: [Note], answer: [Sung]) -> Origins {
 
   var prospects = Prospects(heard, answer), plan = List<Choices>()
   while prospects.place > 0 {
-    invariant prospects.heard == heard and prospects.answer == answer
     invariant plan.size == answer.size - prospects.place
     invariant every done, choices in plan {
       choices.are_best(heard, answer, answer.size - 1 - done)
@@ -195,20 +188,16 @@ fn line_up(heard: [Note], answer: [Sung]) -> Origins {
   prospects.settle(0)
   var origins = List<Size?>(), at = 0, wanted = prospects.most[0]
   for place, sung in answer {
-    invariant 0 <= at <= heard.size and is_fair(origins, heard, answer[..place])
     invariant every origin in origins {
       if origin is some(from) { from < at }
     }
 
     invariant at == first_free(heard, answer, place) and wanted == most(heard, answer, place, at)
-    invariant every done, origin in origins { origin == chosen(heard, answer, done) }
 
     choices = plan[answer.size - 1 - place]
     spec first = at
     while choices.step(at, wanted) is :pass_heard {
-      invariant first <= at <= heard.size and wanted == most(heard, answer, place, at)
       invariant best_origin(heard, answer, place, at) == best_origin(heard, answer, place, first)
-      invariant at == first or best_origin(heard, answer, place, at) is not none
 
       proof step_is_best(choices, heard, answer, place, at, wanted)
       at += 1

@@ -149,9 +149,7 @@ fn Habit.answer(self, taught: [Note], bounds: [Int]) -> List<Sung> {
   first = bounds[0]
   heard = taught[first..bounds[@filters.size]]
   var answer = List<Sung>()
-  for done, echo in @echoes {
-    invariant answer == @answered(taught, bounds, done)
-
+  for echo in @echoes {
     answer.append(echo.sing(heard, bounds[echo.source] - first, bounds[echo.source + 1] - first))
   }
 

@@ -97,10 +97,7 @@ proof fn no_fit_is_longer(habit: Habit, taught: [Note], bounds: [Int], last: Int
   claim habit.matches_at(taught, bounds[0])
   claim every place in 0..last + 1 { bounds[place] <= habit.bound(taught, bounds[0], place) }
 
-  if last == 0 {
-    fit_can_start(habit, taught, bounds, 0, bounds[0])
-    return
-  }
+  if last == 0 { return }
 
   no_fit_is_longer(habit, taught, bounds, last - 1)
   end = habit.bound(taught, bounds[0], last)
@@ -114,9 +111,6 @@ proof fn needs_room(habit: Habit, taught: [Note], at: Int) {
   }
 
   if not habit.matches_at(taught, at) { return }
-  end = habit.bound(taught, at, habit.filters.size)
-  prove at + habit.filters.size <= end <= taught.size
-    and habit.can_fit(taught, habit.filters.size, end)
   prove if every filter in habit.filters { not filter.is_run } {
     every place in 0..habit.filters.size + 1 { habit.bound(taught, at, place) == at + place }
   }

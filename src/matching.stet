@@ -37,7 +37,7 @@ fn Habit.fits(self, taught: [Note], run_starts: RunStarts, first_place: Size, fi
 
   var at = first
   for place in first_place..@filters.size {
-    invariant 0 <= at <= taught.size
+    // Single notes leave no choice, so the answer is that of whatever follows them.
     invariant @can_fit(taught, place, at) == @can_fit(taught, first_place, first)
 
     if @filters[place].is_run { return run_starts[place][at] }
@@ -53,12 +53,9 @@ fn Habit.run_starts(self, taught: [Note]) -> RunStarts {
 
   var run_starts = List<List<Bool>>()
   for place, filter in reverse @filters {
-    invariant @knows_runs(taught, run_starts, place)
-
     if not filter.is_run { continue }
     var can_start = List.filled(taught.size + 1, false)
     for at, note in reverse taught {
-      invariant can_start.size == taught.size + 1
       invariant every done in at..can_start.size {
         can_start[done] == @can_fit(taught, place, done)
       }
@@ -79,9 +76,7 @@ fn Habit.match_at(self, taught: [Note], run_starts: RunStarts, at: Size) -> Boun
   proved require at < taught.size and @knows_runs(taught, run_starts, 0)
   claim (result is not none) == @matches_at(taught, at)
   claim if result is some(bounds) { bounds == @longest_fit(taught, at) }
-  claim if result is some(bounds) { bounds[0] == at and @is_fit(taught, bounds) } by {
-    longest_fit_is_a_fit(self, taught, at)
-  }
+  claim if result is some(bounds) { bounds[0] == at and @is_fit(taught, bounds) }
 
   // If the runs can be made to fit in any way, there's a match, and none of them ends later.
   claim every other: Bounds {
@@ -105,12 +100,10 @@ fn Habit.match_at(self, taught: [Note], run_starts: RunStarts, at: Size) -> Boun
   for place, filter in @filters {
     invariant bounds.size == place + 1 and end == @bound(taught, at, place)
     invariant every done, bound in bounds { bound == @bound(taught, at, done) }
-    invariant 0 <= end <= taught.size and @can_fit(taught, place, end)
 
     spec start = end
     end += 1
     while filter.is_run and run_starts[place][end] {
-      invariant start < end <= taught.size and @can_fit(taught, place, end - 1)
       invariant @longest_end(taught, place, end - 1) == @longest_end(taught, place, start)
 
       end += 1
