@@ -1,7 +1,10 @@
 # Notes
 
 ## Open questions
-None.
+Choosing colors could give two islands the same one, which rule 3 forbids. Rule 3 is kept.
+1. What if an island chooses the color that another has by its place, as `[red]` does in a chain of
+   eight? The ticket says that the other is colored "as today". For now it trades with the chooser.
+2. May two islands choose the same color? For now the second choice is a mistake.
 
 ## Rules that must always hold
 1. What I see is what I hear: the score and the recording have the same notes, at the same pitches.
@@ -15,10 +18,16 @@ None.
 7. A habit matches wherever its runs can be made to fit, each as long as it can be, and the song
    changes nowhere else.
 8. Two islands in a row that sing every phrase backwards give back the tune that the first was taught.
+9. An island that chooses a color wears it, wherever it stands in the chain.
+10. Choosing colors changes no note, no printed line and no sound.
+11. A file that names no color gives the same score as it did before colors could be chosen.
 
 ## Other rules
 - The same file always gives the same score and recording, and adding an island at the end changes
-  no earlier island's color.
+  no earlier island's color, unless it chooses the very color that one was wearing.
+- Choices are met from west to east. An island that's wearing the chosen color gets the one that the
+  chooser had until then, and no other island changes.
+- A color that's chosen twice is pointed out at the second `[`, with the name of the first island.
 - Color is all that there is to trace a note by, however long the chain.
 - The humpback sings first, from the far left. Its tune is the picture's masthead, with no puddle.
 - A song needs at least one sound. It needs no islands, and then it's heard in both ears.
