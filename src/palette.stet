@@ -11,10 +11,26 @@ pub proof fn different_colors_are_spelled_differently(a: Color, b: Color) {
   claim a.hex() != b.hex()
 }
 
-// The humpback's ice white, and then the gases that are easiest to tell apart.
-const favorites = [
-  0xdfe9ff, 0x19e3ff, 0xff3d9a, 0xffd91f, 0x3dff62, 0xb45cff, 0xff7a1a, 0x3d6dff, 0xff2b2b,
-]
+fn from_rgb(rgb: Int) -> Color {
+  Color { red: u8(rgb >> 16), green: u8.wrap(rgb >> 8), blue: u8.wrap(rgb) }
+}
+
+const ice_white = 0xdfe9ff  // the humpback's
+
+// The gases that are easiest to tell apart. An island can choose one by name, and otherwise the
+// first eight islands get them in this order.
+pub table NamedColor | rgb: Int {
+  cyan               | 0x19e3ff
+  pink               | 0xff3d9a
+  yellow             | 0xffd91f
+  green              | 0x3dff62
+  violet             | 0xb45cff
+  orange             | 0xff7a1a
+  blue               | 0x3d6dff
+  red                | 0xff2b2b
+}
+
+pub fn NamedColor.color(self) -> Color { from_rgb(@rgb) }
 
 // There's no room for more than about this many to look different, so it's not worth a long search.
 const neighbors = 64
@@ -43,9 +59,8 @@ fn squared_distance(a: Look, b: Look) -> F64 {
 
 // Suggests a color that stands out from the latest ones.
 fn suggest(chosen: [Color], edit rng: random.Rng) -> Color {
-  if favorites.get(chosen.size) is some(rgb) {
-    return Color { red: u8(rgb >> 16), green: u8.wrap(rgb >> 8), blue: u8.wrap(rgb) }
-  }
+  if chosen.is_empty() { return from_rgb(ice_white) }
+  if NamedColor.all.get(chosen.size - 1) is some(named) { return named.color() }
 
   latest = chosen.last_items(neighbors).map(color => color.look())
   candidates = if chosen.size <= neighbors { 1000 } else { 12 }
@@ -65,7 +80,7 @@ fn suggest(chosen: [Color], edit rng: random.Rng) -> Color {
   best
 }
 
-// Adding islands to the end of a chain never changes the colors of those before.
+// Each place's color. Adding places to the end of a chain never changes the colors of those before.
 pub fn colors(count: Size) -> List<Color> {
   claim result.size == count
   claim every a in 0..result.size {
@@ -84,4 +99,17 @@ pub fn colors(count: Size) -> List<Color> {
   }
 
   chosen
+}
+
+// Returns what each singer wears, given what each chose. One that's wearing a color that another
+// chooses trades with it, so that every note can still be traced and nobody else has to change.
+pub fn worn(choices: [NamedColor?]) -> List<Color> {
+  var wearing = colors(choices.size)
+  for singer, choice in choices {
+    named = choice else continue
+    if wearing.find(named.color()) is some(other) { wearing[other] = wearing[singer] }
+    wearing[singer] = named.color()
+  }
+
+  wearing
 }

@@ -50,3 +50,55 @@ test "a longer chain keeps its earlier colors, and has no two spelled alike" {
 }
 
 expect colors(2)[1].hex() == "#19e3ff"
+
+test "the eight names have the colors of the first eight islands" {
+  expect NamedColor.all.map(named => "{named.name} {named.color().hex()}") == [
+    "cyan #19e3ff", "pink #ff3d9a", "yellow #ffd91f", "green #3dff62", "violet #b45cff",
+    "orange #ff7a1a", "blue #3d6dff", "red #ff2b2b",
+  ]
+  expect colors(9)[1..] == NamedColor.all.map(named => named.color())
+}
+
+test "an island whose color is chosen by another trades with it" {
+  [white, cyan, pink, yellow] = colors(4) else panic("four colors")
+  expect worn([none, none, none, :cyan]) == [white, yellow, pink, cyan]
+  expect worn([none, :yellow, none, none]) == [white, yellow, pink, cyan]
+  expect worn([none, :pink, :yellow, none]) == [white, pink, yellow, cyan]
+  expect worn([none, none, :cyan, :pink]) == [white, yellow, cyan, pink]
+  expect worn([none, :pink, :cyan, none]) == [white, pink, cyan, yellow]
+}
+
+type Wishes = List<NamedColor?> where it.size <= 12
+
+// The humpback has no choice, and each color goes to the first island that wishes for it.
+fn choices_of(wishes: Wishes) -> List<NamedColor?> {
+  var choices: List<NamedColor?> = [none]
+  for wish in wishes {
+    choices.push(if choices.has(wish) { none } else { wish })
+  }
+
+  choices
+}
+
+test "choices are worn, no color is shared, and nobody changes without need" (wishes: Wishes) {
+  choices = choices_of(wishes)
+  (by_place, wearing) = (colors(choices.size), worn(choices))
+  taken = choices.filter_map(choice => choice?.color())
+  expect Set.of(wearing).size == choices.size
+  for singer, choice in choices {
+    if choice is some(named) {
+      expect wearing[singer] == named.color()
+    } else if not taken.has(by_place[singer]) {
+      expect wearing[singer] == by_place[singer]
+    }
+  }
+}
+
+test "one more island changes no earlier color but the one that it chooses" (wishes: Wishes) {
+  choices = choices_of(wishes)
+  last = choices.size - 1
+  longer = worn(choices)
+  for singer, color in worn(choices[..last]) {
+    expect (longer[singer] != color) == (choices[last]?.color() == color)
+  }
+}
