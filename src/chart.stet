@@ -2,9 +2,10 @@
 import unicode
 import ./habit { Habit }
 import ./notation { Cursor, Mistake }
+import ./palette { NamedColor }
 import ./song { Sound }
 
-pub data Island { name: Text, habit: Habit?, habit_as_written: Text }
+pub data Island { name: Text, color: NamedColor?, habit: Habit?, habit_as_written: Text }
 pub data Chart { song: List<Sound>, islands: List<Island> }
 
 // XML has no way to write the last two, and a name goes into the score.
@@ -27,8 +28,9 @@ fn read_island(label: Str, habit_text: Str, line: Int) -> Island {
   }
 
   var cursor = Cursor(habit_text, line, first_column: label.char_count() + 2)
-  habit = cursor.habit()
-  Island { name, habit, habit_as_written: unicode.words(habit_text).join(" ") }
+  color = cursor.color()
+  habit_as_written = unicode.words(cursor.rest()).join(" ")
+  Island { name, color, habit: cursor.habit(), habit_as_written }
 }
 
 // Whatever an editor shows as a new line has to end a comment, or the islands below would be lost.

@@ -46,8 +46,61 @@ test "an island's name is its own, and fit for a sign" {
   }
 }
 
+test "an island may name a color, which isn't part of its habit" {
+  color = each(NamedColor.all)
+  (habit, gap) = (each("", "(?*) > a<"), each("", " \t "))
+  plain = read("~\nTonga: {habit}").islands[0]
+  expect plain.color is none
+  expect read("~\nTonga:{gap}[{color.name}]{gap}{habit} # [mauve]").islands
+    == [Island { ..plain, color }]
+}
+
+test "brackets before the colon are part of the name" {
+  expect read("~\nNiue [red]:").islands
+    == [Island { name: "Niue [red]", color: none, habit: none, habit_as_written: "" }]
+}
+
+test "anything else in the brackets, or one that isn't closed, is pointed out at the [" {
+  wrong = each(
+    "[mauve]",
+    "[Red]",
+    "[ red]",
+    "[red ]",
+    "[r ed]",
+    "[]",
+    "[reds]",
+    "[re]",
+    "[réd]",
+    "[[red]]",
+    "[red blue]",
+    "[ff2b2b]",
+    "[",
+    "[red",
+    "[red #]",
+    "[red\n]",
+  )
+  expect read("~\nʻEua:  {wrong}{each("", " / > / /")}") fails Mistake {
+    line: 2,
+    column: 8,
+    message: "expected one of the colors [cyan] [pink] [yellow] [green] [violet] [orange] [blue] [red]",
+  }
+}
+
+test "a bracket anywhere else is a mistake" {
+  (bracket, habit) = (each("[red]", "[", "]"), "(? /*) > b a")
+  expect read("~ {bracket}") fails Mistake { line: 1, column: 3, .. }
+  expect read("~\nA: ]") fails Mistake { line: 2, column: 4, .. }
+  for at in 0..=habit.size {
+    text = "{habit[..at]}{bracket}{habit[at..]}"
+    expect read("~\nA: [blue]{text}") fails Mistake(mistake) and mistake.column == 10 + at
+    if at > 0 {
+      expect read("~\nA:{text}") fails Mistake(mistake) and mistake.column == 3 + at
+    }
+  }
+}
+
 test "a damaged file is read or refused, and never crashes" (position: u8, char: Char) {
-  var chars = "~3_ / \\ ! .\nA: (? /2_ .) > c+ a%' !3 ?\nB:\n".char_list()
+  var chars = "~3_ / \\ ! .\nA: (? /2_ .) > c+ a%' !3 ?\nB:\nC: [red] ! >\n".char_list()
   chars[Int(position) % chars.size] = char
   _ = read(chars.map(each => "{each}").join("")) catch e {
     expect e.line >= 1 and e.column >= 1

@@ -105,6 +105,25 @@ test "a star on the right and a pitch for a run of rests are reported" with scen
   })
 }
 
+test "a wrong color, and a mistake after a right one, are reported" with scenarios {
+  colors = "one of the colors [cyan] [pink] [yellow] [green] [violet] [orange] [blue] [red]"
+  (islands, message) = each(
+    ("Fiji: [mauve] / > / /", "2:7: expected {colors}"),
+    ("Fiji: [Red]", "2:7: expected {colors}"),
+    ("Fiji:\nTonga:  [red / > / /", "3:9: expected {colors}"),
+    (
+      "Fiji: [red] [blue] / > / /",
+      "2:13: expected a note to listen for: ~ / \\ ! . or ?, but found '['",
+    ),
+    ("Fiji: [red] / > / b", "2:19: 'b' is heard note 2, but this habit listens for 1 note"),
+  )
+
+  with_song("~1 /2\n{islands}\n", () => {
+    expect run_command("song out")
+      == CommandResult { exit_code: 1, stderr: "whalesong: song:{message}\n" }
+  })
+}
+
 test "a mistake is reported with its place" with scenarios {
   with_song("/3\nTonga: / /", () => {
     expect run_command("song out") == CommandResult {

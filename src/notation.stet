@@ -1,5 +1,6 @@
 // Reads the marks that songs and habits are written in.
 import ./habit { Echo, Filter, Habit, Twist }
+import ./palette { NamedColor }
 import ./song { Mark, Pitch, Sound, middle_pitch }
 
 // Lines and columns count from 1, and a column counts characters.
@@ -13,6 +14,12 @@ pub fn Cursor.new(text: Str, line: Int, first_column: Int = 1) -> Cursor {
 }
 
 fn Cursor.peek(self) -> Char? { @chars.get(@at) }
+
+pub fn Cursor.rest(self) -> Text {
+  var text = ""
+  for char in @chars[@at..] { text.push_char(char) }
+  text
+}
 
 // Skips any spaces, and returns the character after them without reading it.
 fn Cursor.upcoming(edit self) -> Char? {
@@ -144,6 +151,19 @@ fn Cursor.echoes(edit self, filters: [Filter]) -> List<Echo> {
   }
 
   echoes
+}
+
+// Reads a color's name in brackets, if a `[` comes next.
+pub fn Cursor.color(edit self) -> NamedColor? {
+  if @upcoming() != '[' { return none }
+  (inside, after) = @rest()[1..].cut(']')
+  if after is not none and NamedColor.from_name(inside) is some(color) {
+    @at += inside.char_count() + 2
+    return color
+  }
+
+  names = NamedColor.all.map(color => "[{color.name}]").join(" ")
+  fail @mistake("expected one of the colors {names}")
 }
 
 // Reads the rest of the line as a habit, or returns none if it's blank.
