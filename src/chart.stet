@@ -13,7 +13,7 @@ fn can_be_on_a_sign(char: Char) -> Bool {
   not char.is_unsafe_to_print() and Int(char) is not (0xfffe | 0xffff)
 }
 
-fn read_island(label: Str, habit_text: Str, line: Int) -> Island {
+fn read_island(label: Str, habit_text: Str, line: Int, choosers: Map<NamedColor, Text>) -> Island {
   name = unicode.trim(label)
   if name.is_empty() {
     fail Mistake { line, column: 1, message: "an island needs a name" }
@@ -28,7 +28,7 @@ fn read_island(label: Str, habit_text: Str, line: Int) -> Island {
   }
 
   var cursor = Cursor(habit_text, line, first_column: label.char_count() + 2)
-  color = cursor.color()
+  color = cursor.color(choosers)
   habit_as_written = unicode.words(cursor.rest()).join(" ")
   Island { name, color, habit: cursor.habit(), habit_as_written }
 }
@@ -42,18 +42,20 @@ fn with_plain_line_ends(text: Str) -> Text {
 
 pub fn read(text: Str) -> Chart {
   var song = List<Sound>(), islands = List<Island>(), names = Set<Text>()
+  var choosers = Map<NamedColor, Text>()
   for index, whole_line in with_plain_line_ends(text).lines() {
     line = index + 1
     (content, _) = whole_line.cut('#')
     (label, after_colon) = content.cut(':')
     if after_colon is some(habit_text) {
-      island = read_island(label, habit_text, line)
+      island = read_island(label, habit_text, line, choosers)
       name_key = unicode.name_key(island.name)
       if names.has(name_key) {
         fail Mistake { line, column: 1, message: "there's already an island named {island.name}" }
       }
 
       names.add(name_key)
+      if island.color is some(color) { choosers[color] = island.name }
       islands.push(island)
     } else if islands.is_empty() {
       var cursor = Cursor(content, line)

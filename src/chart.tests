@@ -86,6 +86,21 @@ test "anything else in the brackets, or one that isn't closed, is pointed out at
   }
 }
 
+test "an island can choose any color but one that's already chosen" {
+  (first, second) = (each(NamedColor.all), each(NamedColor.all))
+  text = "~\nFiji: [{first.name}]\nTonga:\nSamoa:  [{second.name}] ! >"
+  if first != second {
+    expect read(text).islands.map(island => island.color) == [first, none, second]
+  } else {
+    expect read(text) fails Mistake(mistake)
+      and mistake == Mistake {
+        line: 4,
+        column: 9,
+        message: "Fiji has already chosen {first.name}, and no two islands share a color",
+      }
+  }
+}
+
 test "a bracket anywhere else is a mistake" {
   (bracket, habit) = (each("[red]", "[", "]"), "(? /*) > b a")
   expect read("~ {bracket}") fails Mistake { line: 1, column: 3, .. }

@@ -153,11 +153,16 @@ fn Cursor.echoes(edit self, filters: [Filter]) -> List<Echo> {
   echoes
 }
 
-// Reads a color's name in brackets, if a `[` comes next.
-pub fn Cursor.color(edit self) -> NamedColor? {
+// Reads a color's name in brackets, if a `[` comes next. `choosers` has the island that chose each
+// color that's already taken.
+pub fn Cursor.color(edit self, choosers: Map<NamedColor, Text>) -> NamedColor? {
   if @upcoming() != '[' { return none }
   (inside, after) = @rest()[1..].cut(']')
   if after is not none and NamedColor.from_name(inside) is some(color) {
+    if choosers.get(color) is some(island) {
+      fail @mistake("{island} has already chosen {color.name}, and no two islands share a color")
+    }
+
     @at += inside.char_count() + 2
     return color
   }
