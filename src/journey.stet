@@ -1,12 +1,18 @@
 // Passes the song east, one island each season.
 import ./chart { Chart, Island }
+import ./palette { NamedColor }
 import ./song { Note, Singer, beats_in, humpback }
 
 // A WAV file holds 4 GiB, which is a little more than this many beats, or 6.7 hours.
 pub const max_beats = 89_000
 
 // What one singer sings. A journey is a list of these, in which a Singer is an index.
-pub data Version { name: Text, habit_as_written: Text, notes: List<Note> }
+pub data Version {
+  name: Text,
+  chosen_color: NamedColor? = none,
+  habit_as_written: Text,
+  notes: List<Note>,
+}
 
 // A version that has lost all its notes still takes a beat of silence.
 pub fn Version.beats(self) -> Int { max(@notes.sum(note => note.sound.beats), 1) }
@@ -102,6 +108,7 @@ pub fn travel(chart: Chart) -> List<Version> {
     learned = learn(island, west + 1, versions[west].notes) else fail TooLong { name: island.name }
     version = Version {
       name: island.name,
+      chosen_color: island.color,
       habit_as_written: island.habit_as_written,
       notes: learned,
     }

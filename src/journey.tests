@@ -1,4 +1,5 @@
-import ./songs { Phrase, pacific }
+import ./listening
+import ./songs { Chain, Phrase, pacific }
 
 test "mistakes pile up, and a note keeps its last changer as its author" {
   versions = travel(chart.read("~3 /4 !2\nA: / > / /\nB:\nC: ?) > a%\nD: ~ > ~3"))
@@ -36,6 +37,22 @@ test "two islands that sing every phrase backwards give back the tune" (
 ) {
   versions = travel(chart.read("{songs.file(opening, ending, [])}\nA: (?*) > a<\nB: (?*) > a<"))
   expect song.written(versions[2].notes) == song.written(versions[0].notes)
+}
+
+test "choosing colors changes no note and no printed line" (
+  opening: Phrase,
+  chain: Chain,
+  wishes: [NamedColor?; 4],
+) {
+  plain = travel(chart.read(songs.file(opening, [], chain)))
+  colored = travel(chart.read(songs.file_with_colors(opening, chain, wishes)))
+  expect colored.map(version => Version { ..version, chosen_color: none }) == plain
+  expect log_book(colored) == log_book(plain)
+}
+
+test "choosing colors changes no sound, so an accent still goes by its island's place" {
+  expect listening.record("~3 /4 !2\nA: ? > a+\nB: [{each(NamedColor.all).name}] ~ > ~ \\\nC:")
+    == listening.record("~3 /4 !2\nA: ? > a+\nB: ~ > ~ \\\nC:")
 }
 
 test "a song can die out" {

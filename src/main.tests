@@ -105,6 +105,58 @@ test "a star on the right and a pitch for a run of rests are reported" with scen
   })
 }
 
+test "islands choose their colors" with scenarios {
+  text = """
+    ~3_ /4 /6 ~7_ . !6 \\5 ~2__
+    Fiji: / > / /
+    Tonga: [red] ? ?) > a% b%
+    Samoa: [blue]   # has no habit
+    """
+  lines = """
+    Humpback: ~3_ /4 /6 ~7_ . !6 \\5 ~2__
+    Fiji: ~3_ /4 /4 /6 /6 ~7_ . !6 \\5 ~2__
+    Tonga: ~3_ /4 /4 /6 \\4 ~3_ . !6 /5 ~8__
+    Samoa: ~3_ /4 /4 /6 \\4 ~3_ . !6 /5 ~8__
+    """
+  with_song(text, () => {
+    expect run_command("song out") == CommandResult { stdout: "{lines}\n" }
+    svg = read_file("out/score.svg") else panic("the score was saved")
+    expect looking.signs(svg).map(sign => sign.color)
+      == ["#dfe9ff", "#19e3ff", "#ff2b2b", "#3d6dff"]
+  })
+}
+
+test "spaces around a color are optional, and a name can have brackets" with scenarios {
+  text = """
+    ~1 /2 . !3 \\4
+    Fiji:[orange](?*)>a<
+    Tonga:    [violet]    ! >
+    Niue [red]: / > /+
+    """
+  lines = """
+    Humpback: ~1 /2 . !3 \\4
+    Fiji: /2 ~1 . \\4 !3
+    Tonga: /2 ~1 . \\4
+    Niue [red]: /3 ~1 . \\4
+    """
+  expect_printed(text, lines)
+}
+
+test "all eight colors can be chosen at once" with scenarios {
+  text = """
+    ~1
+    A: [red] ? > a+
+    B: [blue] ? > a+
+    C: [orange] ? > a+
+    D: [violet] ? > a+
+    E: [green] ? > a+
+    F: [yellow] ? > a+
+    G: [pink] ? > a+
+    H: [cyan] ? > a+
+    """
+  expect_printed(text, "Humpback: ~1\nA: ~2\nB: ~3\nC: ~4\nD: ~5\nE: ~6\nF: ~7\nG: ~8\nH: ~9")
+}
+
 test "a wrong color, and a mistake after a right one, are reported" with scenarios {
   colors = "one of the colors [cyan] [pink] [yellow] [green] [violet] [orange] [blue] [red]"
   (islands, message) = each(

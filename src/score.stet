@@ -31,7 +31,8 @@ data Layout { versions: [Version], colors: List<Color>, beat_width: F64 }
 fn Layout.new(versions: [Version]) -> Layout {
   longest = versions.map(version => version.beats()).max() else panic("the humpback always sings")
   beat_width = ((usual_width - 2.0 * (margin + padding)) / F64(longest)).floor().clamp(24.0, 60.0)
-  Layout { versions, colors: palette.colors(versions.size), beat_width }
+  colors = palette.worn(versions.map(version => version.chosen_color))
+  Layout { versions, colors, beat_width }
 }
 
 fn habit_label(version: Version) -> Str {

@@ -1,5 +1,6 @@
 import ./chart
 import ./looking { Frame, Point, Sign, signs }
+import ./palette { NamedColor }
 import ./songs { Chain, Phrase }
 
 test "each note has a tube, in the color of whoever last changed it" {
@@ -30,6 +31,44 @@ test "so does the example's, a long song's and a long chain's" {
   expect_to_read_back(songs.phrases)
   expect_to_read_back(growing_and_shrinking(40))
   expect_to_read_back("/1 ~ !9" + List.filled_by(40, at => "\n{at}: (? ? > b a%").join(""))
+}
+
+test "Tonga stays red wherever it stands, and its notes can still be traced" {
+  var islands = List.filled_by(11, at => "{at}: (? ? > b a%")
+  place = each(0..=11)
+  islands.insert(place, "Tonga: [red] ?) > a a+")
+  text = "/1 ~ !9\n{islands.join("\n")}"
+  all = signs(looking.draw(text))
+  expect all.count(sign => sign.color == "#ff2b2b") == 1 and all[place + 1].color == "#ff2b2b"
+  expect all[12].tubes.last()?.color == "#ff2b2b"
+  expect_to_read_back(text)
+}
+
+test "a sign shows the habit without the color" {
+  svg = looking.draw("~\nTonga: [red] ? ?) > a% b%\nSamoa: [blue]\nNiue [red]:[pink]! >")
+  expect looking.labels(svg, "name") == ["Tonga", "Samoa", "Niue [red]"]
+  expect looking.labels(svg, "habit") == ["? ?) > a% b%", "no habit", "! >"]
+}
+
+// Puts each singer's number in place of their color, everywhere below the masthead.
+fn by_numbers(svg: Str) -> Text {
+  (masthead, some(below)) = svg.cut_text(`id="version-0"`) else panic("the humpback always sings")
+  var rows = "{below}"
+  for singer, sign in signs(svg) { rows = rows.replace(sign.color, "singer {singer}") }
+  masthead + rows
+}
+
+test "a chosen color is used just where the place's was, and nothing else in the score changes" (
+  opening: Phrase,
+  chain: Chain,
+  wishes: [NamedColor?; 4],
+) {
+  text = songs.file_with_colors(opening, chain, wishes)
+  svg = looking.draw(text)
+  expect by_numbers(svg) == by_numbers(looking.draw(songs.file(opening, [], chain)))
+  for west, island in chart.read(text).islands {
+    if island.color is some(named) { expect signs(svg)[west + 1].color == named.color().hex() }
+  }
 }
 
 test "a higher pitch is higher on the sign" {

@@ -1,4 +1,5 @@
 // Songs and chains of islands for the tests to draw from.
+import ./palette { NamedColor }
 import ./song { Mark, Pitch, Sound }
 
 pub table Mishearing | habit: Str {
@@ -26,6 +27,21 @@ pub fn marks(phrase: Phrase) -> Text {
 pub fn file(opening: Phrase, ending: Phrase, chain: Chain) -> Text {
   var text = "{marks(opening)} /4 {marks(ending)}"
   for number, mishearing in chain { text.add("\n{number}: {mishearing.habit}") }
+  text
+}
+
+// Returns a file in which each island names the color that it wishes for, unless that's taken.
+pub fn file_with_colors(opening: Phrase, chain: Chain, wishes: [NamedColor?; 4]) -> Text {
+  var text = file(opening, [], [])
+  for number, mishearing in chain {
+    text.add("\n{number}: ")
+    if wishes[number] is some(color) and not wishes[..number].has(color) {
+      text.add("[{color.name}] ")
+    }
+
+    text.add(mishearing.habit)
+  }
+
   text
 }
 

@@ -1,5 +1,6 @@
 #!/usr/bin/env python3
 """Runs the built program, and opens what it saves with Python's own WAV and XML readers."""
+import hashlib
 import os
 import subprocess
 import time
@@ -41,6 +42,11 @@ odd = ["<Vavaʻu> & \"co\"", "]]>", "小笠原 🐋"]
 assert travel("~\n" + "".join(f"{name}: ?_ > a'%\n" for name in odd))[0] == odd
 assert travel("~")[0] == []
 assert len(travel("/ !\n" + "".join(f"{n}: ? ? > b+ a%\n" for n in range(500)))[0]) == 500
+
+# A file that names no color gives the very score that it did before colors could be chosen.
+travel("/1 ~ . !9" + "".join(f"\n{n}: (? ? > b a%" for n in range(70)))
+digest = hashlib.sha256(Path("out/score.svg").read_bytes()).hexdigest()
+assert digest == "3c4b5548d65a6039147d723e5450e4b6f0dbb6e800dad79b43c6ad17f9cfde2f", digest
 
 # A runaway habit is refused, and the last journey is left as it was.
 before = Path("out/score.svg").read_bytes()
