@@ -14,6 +14,8 @@ fn can_be_on_a_sign(char: Char) -> Bool {
 }
 
 fn read_island(label: Str, habit_text: Str, line: Int, choosers: Map<NamedColor, Text>) -> Island {
+  claim if succeeds and result.color is some(color) { not choosers.has(color) }
+
   name = unicode.trim(label)
   if name.is_empty() {
     fail Mistake { line, column: 1, message: "an island needs a name" }
@@ -41,9 +43,22 @@ fn with_plain_line_ends(text: Str) -> Text {
 }
 
 pub fn read(text: Str) -> Chart {
+  // No color is chosen twice, so every choice can be met.
+  claim if succeeds {
+    every at, island in result.islands {
+      every west in 0..at {
+        island.color is none or island.color != result.islands[west].color
+      }
+    }
+  }
+
   var song = List<Sound>(), islands = List<Island>(), names = Set<Text>()
   var choosers = Map<NamedColor, Text>()
   for index, whole_line in with_plain_line_ends(text).lines() {
+    invariant every earlier in islands {
+      if earlier.color is some(color) { choosers.has(color) }
+    }
+
     line = index + 1
     (content, _) = whole_line.cut('#')
     (label, after_colon) = content.cut(':')

@@ -51,6 +51,14 @@ proof fn beats_only_add_up(chart: Chart, fewer: Int, more: Int) {
   claim unlimited_beats(chart, fewer) <= unlimited_beats(chart, more)
 }
 
+// Only the song and the habits decide what's sung, so choosing colors changes no note.
+pub proof fn colors_change_no_note(one: Chart, other: Chart, singer: Int) {
+  require one.song == other.song and one.islands.size == other.islands.size
+  require every at, island in one.islands { island.habit == other.islands[at].habit }
+  require 0 <= singer <= one.islands.size
+  claim unlimited_version(one, singer) == unlimited_version(other, singer)
+}
+
 // Returns the humpback's version and then each island's.
 pub fn travel(chart: Chart) -> List<Version> {
   // A journey is refused only if it has too many beats.
@@ -60,6 +68,15 @@ pub fn travel(chart: Chart) -> List<Version> {
     result.size == chart.islands.size + 1
       and result[0].notes.map(note => note.sound) == chart.song
       and every note in result[0].notes { note.author == humpback }
+  }
+
+  claim if succeeds {
+    every singer, version in result { version.notes == unlimited_version(chart, singer) }
+  }
+
+  claim if succeeds {
+    result[0].chosen_color is none
+      and every west, island in chart.islands { result[west + 1].chosen_color == island.color }
   }
 
   // Each island learns from its western neighbor, by its own habit.

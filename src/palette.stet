@@ -104,6 +104,26 @@ pub fn colors(count: Size) -> List<Color> {
 // Returns what each singer wears, given what each chose. One that's wearing a color that another
 // chooses trades with it, so that every note can still be traced and nobody else has to change.
 pub fn worn(choices: [NamedColor?]) -> List<Color> {
+  claim result.size == choices.size
+  claim every a in 0..result.size {
+    every b in 0..a { result[a] != result[b] }
+  }
+
+  // Whoever is alone in choosing a color wears it.
+  claim every singer, choice in choices {
+    if choice is some(named)
+        and every other, rival in choices { other == singer or rival != choice } {
+      result[singer] == named.color()
+    }
+  }
+
+  // Anyone else has the color of their place, unless that was chosen.
+  claim every singer, by_place in colors(choices.size) {
+    if choices[singer] is none and every choice in choices { choice?.color() != by_place } {
+      result[singer] == by_place
+    }
+  }
+
   var wearing = colors(choices.size)
   for singer, choice in choices {
     named = choice else continue

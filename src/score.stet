@@ -29,6 +29,8 @@ const foreshortening = 0.62  // A puddle is seen at a slant.
 data Layout { versions: [Version], colors: List<Color>, beat_width: F64 }
 
 fn Layout.new(versions: [Version]) -> Layout {
+  claim result.colors == palette.worn(versions.map(version => version.chosen_color))
+
   longest = versions.map(version => version.beats()).max() else panic("the humpback always sings")
   beat_width = ((usual_width - 2.0 * (margin + padding)) / F64(longest)).floor().clamp(24.0, 60.0)
   colors = palette.worn(versions.map(version => version.chosen_color))
