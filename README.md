@@ -94,6 +94,27 @@ All the versions together may have 89,000 beats, since a WAV file holds only 6.7
 there quickly, as `?* > a a` doubles one on each island. The command exits with 1 for more than that
 or for a mistake in the song, and with 2 for a wrong argument or trouble with a file.
 
+## Choosing a color
+
+An island's color comes from its place in the chain. To keep it the same wherever the island stands,
+name one in square brackets, as the first thing after the colon:
+
+    Tonga: [red] ? ?) > a% b%
+    Samoa: [blue]
+
+The names are `cyan`, `pink`, `yellow`, `green`, `violet`, `orange`, `blue` and `red`, which are
+also the colors of the first eight places, in that order. Write them in small letters, with no
+spaces inside the brackets. The color goes on the island's sign, around its puddle and on each note
+that it last changed. The sign shows the habit without it, and the printed lines and the recording
+don't change.
+
+No two islands share a color, or you couldn't tell whose a note was. So choosing one twice is a
+mistake, and an island whose place has a chosen color trades with the chooser. If Tonga is second
+and chooses red, the eighth island is pink. Every other island keeps the color of its place.
+
+Anything else in those brackets is a mistake. So is a `[` that isn't closed, or a bracket anywhere
+else in a song or habit. Brackets before the colon are just part of the island's name.
+
 ## What's proved, and what's tested
 
 ### Proved
@@ -115,8 +136,13 @@ These hold for every song and chain of islands, once the file has been read.
   in order. Which heard notes a sung one can pass for, and how ties are settled, are just as
   NOTES.md says. The rest are the island's. A note's author always sang that very note, and a repeat
   never adds to anyone else's credit.
-- **Colors.** No two singers are given the same color, or the same hex code. That the first twenty
-  look clearly different, and the first sixty a little, is only tested. Later ones can look alike.
+- **Colors.** No two singers are given the same color, or the same hex code, whatever is chosen.
+  That the first twenty places look clearly different, and the first sixty a little, is only tested.
+  Later ones can look alike.
+- **Chosen colors.** No file is accepted in which a color is chosen twice. An island that chooses
+  one is given it, wherever it stands, and any other is given its place's, unless that was chosen.
+  Choosing changes no note or author. Reading the name, its hex code, which color comes of a trade,
+  and painting the signs and puddles are only tested.
 - **Score and sound follow the same notes, on the same beats.** A version has one tube for each
   note and no others, made from that note, its first beat and its author's color. Its voice goes
   from the first sound to the last without skipping or repeating a step, and always sings the note
@@ -142,6 +168,8 @@ These hold for every song and chain of islands, once the file has been read.
 - Tubes stay on their signs, and a reflection is of the right version, upside down, legible and
   inside its puddle. A name stays clear of its habit. If Chromium is installed, test/look.py renders
   a score, sees its notes lit and measures its names.
+- Choosing colors changes nothing else in the score, no printed line and no sample. A chain of
+  seventy islands that names no color gives the very score that it did before they could be chosen.
 - The tune crosses from left to right, a song with no islands is in both ears, and the first eight
   singers have different accents.
 - Random habits give the same notes and colors as a slow model that tries every choice.
