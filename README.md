@@ -119,42 +119,39 @@ else in a song or habit. Brackets before the colon are just part of the island's
 
 ### Proved
 
-These hold for every song and chain of islands, once the file has been read.
+These hold for every song and chain of islands. Reading the file is only tested, and that includes
+the colors' names and which heard note a letter, mark or `?` stands for. So are the last steps:
+drawing and painting the tubes, signs and puddles, making and mixing the samples, and printing.
 
 - **Changes.** Each island learns from its western neighbor, and one with no habit passes the song
-  on untouched. A habit matches just where its marks, pitches, lengths, runs and phrase ends can be
-  made to fit, and no other fit from that note has a run that ends later. It rewrites those
-  stretches from left to right, and leaves every other note as it was. A run is sung whole, in order
-  or in reverse, and each twist does what the table says. Building a note from a heard one, a new
-  mark or pitch and several twists is only tested. So is finding the place that a letter, mark or
-  `?` stands for, which is part of reading the file.
+  on untouched. A habit matches from left to right wherever it fits, with each run as long as it can
+  be, and every other note stays as it was. A run is sung whole, in order or in reverse. Each twist
+  by itself does what the table says. Putting a note together from its mark, pitch and twists is
+  only tested.
 - **Backwards twice.** Two islands in a row with `(?*) > a<` give back the tune that the first was
   taught, though not always in its colors.
-- **Credit.** Every note's author is proved exactly, however long its phrase. A note outside a match
-  keeps its author. If a match sings as many notes as it heard, so does one that sounds the same in
-  the same place. If it adds or drops notes, as many unchanged ones keep their authors as can do so
-  in order. Which heard notes a sung one can pass for, and how ties are settled, are just as
-  NOTES.md says. The rest are the island's. A note's author always sang that very note, and a repeat
-  never adds to anyone else's credit.
+- **Credit.** A note's author is the singer whose color it wears, and always sang that very note.
+  A note outside a match keeps its author. If a match sings as many notes as it heard, so does one
+  that sounds the same in the same place. If it adds or drops notes, as many unchanged ones keep
+  their authors as can do so in order, by the rules in NOTES.md. The rest, repeats included, are the
+  island's.
 - **Colors.** No two singers are given the same color, or the same hex code, whatever is chosen.
-  That the first twenty places look clearly different, and the first sixty a little, is only tested.
-  Later ones can look alike.
-- **Chosen colors.** No file is accepted in which a color is chosen twice. An island that chooses
-  one is given it, wherever it stands, and any other is given its place's, unless that was chosen.
-  Choosing changes no note or author. Reading the name, its hex code, which color comes of a trade,
-  and painting the signs and puddles are only tested.
+  How different they look is only tested: clearly for twenty singers, and a little for sixty. In a
+  longer chain two can look alike, and after a trade even two of the first eight can.
+- **Chosen colors.** No color is chosen twice in a file that's accepted. An island that chooses one
+  is given it, wherever it stands. Any other gets the color of its place, unless someone chose that.
+  Choosing changes no note or author. Which color an island gets in a trade, and that each name has
+  the right hex code, are only tested.
 - **Score and sound follow the same notes, on the same beats.** A version has one tube for each
   note and no others, made from that note, its first beat and its author's color. Its voice goes
-  from the first sound to the last without skipping or repeating a step, and always sings the note
-  whose beats it's in. The proofs stop there. Turning a note into a curve or into samples, putting
-  the tubes on a sign, and mixing the samples into the file are only tested.
+  from the first sound to the last without skipping or repeating anything, and sings each note on
+  that note's own beats.
 - **Overlap.** Each version comes in before the last has ended and outlasts it, no more than two
-  sing at once, and at every half beat each voice is just where that schedule puts it. How long two
-  overlap is only tested.
+  sing at once, and no voice is ever early or late. How long two overlap is only tested.
 - **The scale.** A higher pitch is a higher note, by at least two semitones, and the scale is the
   same upside down. Its tuning, and the curves that moans and whoops make on it, are only tested.
-- **Length.** A journey is refused as too long exactly when it has more than 89,000 beats. That so
-  many fit in a WAV file is only tested.
+- **Length.** A journey is refused as too long exactly when it has more than 89,000 beats,
+  counting one for a version with no notes. That so many fit in a WAV file is only tested.
 - **Your file.** Nothing is saved until the song has been read and has traveled, and no file is
   replaced or removed unless it was first found not to be the song. That doesn't cover another
   program moving files in between. The check itself runs each time, and is tested with links.
