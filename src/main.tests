@@ -283,3 +283,20 @@ test "whatever fails, a score never lies beside another song's recording" with s
     }
   })
 }
+
+test "a folder may end in a dot, whether or not it exists yet" with scenarios {
+  (folder, place) = each(
+    ("out/.", "out/"),
+    ("out/./.", "out/"),
+    ("out/new/.", "out/new/"),
+    ("/here/out/.", "out/"),
+    ("./.", ""),
+  )
+
+  with_song("/3", () => {
+    if each(false, true) { write_file("{place}score.svg", "the last score") }
+    expect run_command("song {folder}{each("/", "")}") == CommandResult { stdout: "Humpback: /3\n" }
+    expect read_file("{place}score.svg") == looking.draw("/3")
+    expect read_file_bytes("{place}journey.wav") == listening.record("/3")
+  })
+}
