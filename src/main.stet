@@ -27,8 +27,8 @@ claim never uses files except [files.read, save]
 fn save(versions: [journey.Version], song: Path, folder: Path) {
   claim never uses files except [
     files.read,
-    io.make_folders,
-    io.lock,
+    io.Folder.open_or_create,
+    io.Folder.lock,
     io.remove,
     io.rename,
     io.stage_with,
@@ -51,10 +51,9 @@ fn save(versions: [journey.Version], song: Path, folder: Path) {
   protect(song, picture)
   protect(song, sound_draft)
   protect(song, picture_draft)
-  io.make_folders(folder)
 
   // Runs take turns, so any drafts that are here were left by one that was stopped.
-  _lock = io.lock("{folder}/")
+  _lock = io.Folder.open_or_create(folder).lock()
   io.remove(sound_draft)
   io.remove(picture_draft)
 
