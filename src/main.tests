@@ -3,6 +3,7 @@ import server/scenarios {
   CommandResult, check_concurrent, main_host, read_file, read_file_bytes, run_command, write_file,
 }
 import io
+import sim
 import ./listening
 import ./looking
 
@@ -234,10 +235,10 @@ test "a full disk leaves the last score" with scenarios {
   })
 }
 
-fn expect_just_the_journey_of(text: Str) {
-  expect read_file("out/score.svg") == looking.draw(text)
-  expect read_file_bytes("out/journey.wav") == listening.record(text)
-  expect io.list_names("out") == ["journey.wav", "score.svg"]
+fn expect_just_the_journey_of(text: Str, folder: Path = "out") {
+  expect read_file("{folder}/score.svg") == looking.draw(text)
+  expect read_file_bytes("{folder}/journey.wav") == listening.record(text)
+  expect io.list_names(folder) == ["journey.wav", "score.svg"]
 }
 
 test "wherever the room runs out, the folder has the last journey or the new one" with scenarios {
@@ -298,5 +299,38 @@ test "a folder may end in a dot, whether or not it exists yet" with scenarios {
     expect run_command("song {folder}{each("/", "")}") == CommandResult { stdout: "Humpback: /3\n" }
     expect read_file("{place}score.svg") == looking.draw("/3")
     expect read_file_bytes("{place}journey.wav") == listening.record("/3")
+  })
+}
+
+// Runs the command, and before one of its file operations moves out to old, and new to out. Each
+// operation is tried but the first, since until that one the run has no folder.
+fn run_while_folder_is_replaced(command: Str) -> CommandResult {
+  operation = each(2..=80)
+  (outcome, replaced) =
+    sim.pause_at_file_operation(operation, 1m, () => run_command(command), _ => replace_folder())
+
+  if operation == 80 { expect replaced is none }  // So no operation was left out.
+  if replaced is none { replace_folder() }
+  outcome
+}
+
+fn replace_folder() {
+  io.rename("out", "old")
+  io.rename("new", "out")
+}
+
+test "whenever its folder is replaced, a run finishes in the moved one" with scenarios {
+  names: List<Text> = ["journey.wav", "journey.wav.unfinished", "score.svg", "score.svg.unfinished"]
+  with_song("/3", () => {
+    for name in names {
+      write_file("out/{name}", "the last run's")
+      write_file("new/{name}", "another run's {name}")
+    }
+
+    outcome = run_while_folder_is_replaced("song out")
+    expect io.list_names("out") == names
+    for name in names { expect read_file("out/{name}") == "another run's {name}" }
+    expect outcome == CommandResult { stdout: "Humpback: /3\n" }
+    expect_just_the_journey_of("/3", "old")
   })
 }
