@@ -21,6 +21,8 @@ Choosing colors could give two islands the same one, which rule 3 forbids. Rule 
 9. An island that chooses a color wears it, wherever it stands in the chain.
 10. Choosing colors changes no note, no printed line and no sound.
 11. A file that names no color gives the same score as it did before colors could be chosen.
+12. A run that exits with 0 has saved its own whole journey, and no run harms a folder that took its
+    folder's place.
 
 ## Other rules
 - The same file always gives the same score and recording, and adding an island at the end changes
@@ -64,3 +66,7 @@ Choosing colors could give two islands the same one, which rule 3 forbids. Rule 
 - The last journey in a folder stays until both new files are written, so the disk needs room for
   both journeys. Only a run that's cut short in the moment of swapping them leaves a recording with
   no score. One that's stopped earlier leaves files ending in .unfinished, which the next run removes.
+- A run's folder is the one at its path when it starts. If there's none, it's the one that the run
+  makes or finds there once the song has traveled.
+- A link in an output's place is replaced, and the file that it led to lends its permissions. One
+  that leads to the song or out of the folder is refused.

@@ -14,6 +14,9 @@ That prints every version, and saves two files in the folder, replacing any that
 - **journey.wav**, for headphones. The humpback starts in your left ear, and the last island ends
   in your right.
 
+If you move the folder during a run, the run finishes in the moved folder. If you remove it, the run
+fails. Either way, it changes nothing in a new folder of that name.
+
 The example sets out as the first line here, and reaches Rapa Nui as the second:
 
     ~3_ /4 /6 ~7_ . !6 !6 \5 ~2__
@@ -175,6 +178,8 @@ drawing and painting the tubes, signs and puddles, making and mixing the samples
 - Songs and habits read back as they were written, and mistakes are pointed out.
 - A crash or a second run never leaves a score beside another song's recording. A full disk, or a
   run that's stopped while it records, leaves the last journey as it was.
+- Whenever its folder is replaced, a run saves its whole journey in the moved one and leaves the new
+  one alone, even while a second run records there.
 
 `stet prove` checks the proofs, and `stet test --scripts` runs the tests. slow/largest.py, which you
 run by hand, tries the longest song and the longest chain.

@@ -334,3 +334,12 @@ test "whenever its folder is replaced, a run finishes in the moved one" with sce
     expect_just_the_journey_of("/3", "old")
   })
 }
+
+test "a song that's moved along with the folder isn't overwritten" with scenarios {
+  with_song("", () => {
+    write_file("out/score.svg", "~")
+    write_file("new/journey.wav", "another run's")
+    expect run_while_folder_is_replaced("out/score.svg out").exit_code == 2
+    expect read_file("old/score.svg") == "~"
+  })
+}

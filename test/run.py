@@ -74,3 +74,21 @@ for song, folder in [("soft.song", "out"), ("hard.song", "out"), ("out/score.svg
     result = subprocess.run([os.environ["PROGRAM"], song, folder], capture_output=True)
     assert result.returncode == 2, result
     assert Path("out/score.svg").read_text() == "~", (song, folder)
+
+# A link in an output's place is replaced, unless it leads to the song. Its target is left as it was,
+# and lends its permissions.
+for name in ["score.svg", "journey.wav"]:
+    link, target = Path(f"linked {name}", name), Path(f"linked {name}", "target")
+    link.parent.mkdir()
+    link.symlink_to("target")
+    target.write_text("~")
+    target.chmod(0o600)
+    result = subprocess.run([os.environ["PROGRAM"], link, link.parent], capture_output=True)
+    assert result.returncode == 2 and b"overwrite the song" in result.stderr and link.is_symlink(), result
+    subprocess.run([os.environ["PROGRAM"], "song", link.parent], check=True, capture_output=True)
+    assert link.lstat().st_mode == 0o100600 and target.read_text() == "~"
+
+    link.unlink()
+    link.symlink_to("nothing")
+    subprocess.run([os.environ["PROGRAM"], "song", link.parent], check=True, capture_output=True)
+    assert not link.is_symlink() and sorted(os.listdir(link.parent)) == ["journey.wav", "score.svg", "target"]
