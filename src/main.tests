@@ -343,3 +343,24 @@ test "a song that's moved along with the folder isn't overwritten" with scenario
     expect read_file("old/score.svg") == "~"
   })
 }
+
+test "a vertical tab or a form feed ends a comment" with scenarios {
+  expect_printed(
+    "~3 # low\u{c}/4\u{b}Fiji: / > / / # twice\u{b}Tonga: ~ > ! # clicks\u{c}Samoa:\n",
+    "Humpback: ~3 /4\nFiji: ~3 /4 /4\nTonga: !3 /4 /4\nSamoa: !3 /4 /4",
+  )
+}
+
+fn expect_mistake(text: Str, message: Str) {
+  with_song(text, () => {
+    expect run_command("song out")
+      == CommandResult { exit_code: 1, stderr: "whalesong: song:{message}\n" }
+  })
+}
+
+test "a vertical tab or a form feed counts as a line" with scenarios {
+  expect_mistake(
+    "~3 /4\u{c}Fiji:\u{b}Tonga: ~ > b\n",
+    "3:12: 'b' is heard note 2, but this habit listens for 1 note",
+  )
+}
