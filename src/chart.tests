@@ -16,6 +16,8 @@ table LineEnd         | text: Str {
   unix                | "\n"
   windows             | "\r\n"
   old_mac             | "\r"
+  vertical_tab        | "\u{b}"
+  form_feed           | "\u{c}"
   next_line           | "\u{85}"
   line_separator      | "\u{2028}"
   paragraph_separator | "\u{2029}"
@@ -27,6 +29,26 @@ test "a file reads the same however each of its lines ends" (ends: [LineEnd; 6])
   for at, line in lines { text.add("{line}{ends[at].text}") }
   expect read(text) == read(lines.join("\n"))
   expect read("{text}D: x") fails Mistake { line: 7, column: 4, .. }
+}
+
+// This goes by Unicode's tables, so that it can't share a gap with a list of ours.
+fn is_line_break(char: Char) -> Bool {
+  char.is_space() and char != '\t' and unicode.category(char) is not :space_separator
+}
+
+// All of Unicode's white space and control characters are among these.
+fn basic_plane() -> List<Char> {
+  var chars = List<Char>()
+  for code in 0..=0xffff {
+    if Char.of(u32(code)) is some(char) { chars.push(char) }
+  }
+
+  chars
+}
+
+test "every line break ends a comment, and nothing else does" {
+  ends = basic_plane().filter(char => read("~ # west{char}Tonga:").islands.size == 1)
+  expect ends == basic_plane().filter(is_line_break)
 }
 
 test "a mistake is placed by its line and column" {
