@@ -34,7 +34,8 @@ Choosing colors could give two islands the same one, which rule 3 forbids. Rule 
 - The humpback sings first, from the far left. Its tune is the picture's masthead, with no puddle.
 - A song needs at least one sound. It needs no islands, and then it's heard in both ears.
 - Two islands can't share a name, whatever its case. A name can't hold `:`, `#` or a control character.
-- A line ends with LF, CR LF, CR or one of Unicode's line breaks.
+- A line ends with LF, CR LF, CR, a vertical tab, a form feed, U+0085, U+2028 or U+2029, wherever
+  that stands. Each counts as one line break in a mistake's line number.
 - Giving a rest or a run of rests a pitch is a mistake, even through a letter, as in `.* > a3`.
 - A `*` or `<` that's out of place in a song or habit is a mistake, even if only a space parts it
   from its note.

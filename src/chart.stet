@@ -38,7 +38,10 @@ fn read_island(label: Str, habit_text: Str, line: Int, choosers: Map<NamedColor,
 // Whatever an editor shows as a new line has to end a comment, or the islands below would be lost.
 fn with_plain_line_ends(text: Str) -> Text {
   var plain = text.replace("\r\n", "\n")
-  for end in ["\r", "\u{85}", "\u{2028}", "\u{2029}"] { plain = plain.replace(end, "\n") }
+  for end in ["\r", "\u{b}", "\u{c}", "\u{85}", "\u{2028}", "\u{2029}"] {
+    plain = plain.replace(end, "\n")
+  }
+
   plain
 }
 

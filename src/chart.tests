@@ -1,6 +1,6 @@
 test "a file has a song, islands and comments" {
   chart = read(
-    "\u{feff}# a: comment\r\n~3 /\r\n\r\n! # more\r\n Vavaʻu :  / \u{b}> / / # twice\r\nNiue:\r\n"
+    "\u{feff}# a: comment\r\n~3 /\r\n\r\n! # more\r\n Vavaʻu :  / \u{a0}> / / # twice\r\nNiue:\r\n"
   )
   expect chart.song == [Sound(:moan, 3, 1), Sound(:rise, 5, 1), Sound(:click, 5, 1)]
   expect chart.islands.map(island => island.name) == ["Vavaʻu", "Niue"]
