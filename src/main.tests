@@ -364,3 +364,10 @@ test "a vertical tab or a form feed counts as a line" with scenarios {
     "3:12: 'b' is heard note 2, but this habit listens for 1 note",
   )
 }
+
+test "a line that begins with a mark isn't taken for an island" with scenarios {
+  (lines, line) =
+    each(("!6 \\5 Fiji: / > / /", 2), ("!6 \\5 :", 2), ("Tonga: ~ > !\n  // Fiji: / > / /", 3))
+
+  expect_mistake("~3 /4\n{lines}\n", "{line}:1: a name can't begin with a mark: ~ / \\ ! or .")
+}
