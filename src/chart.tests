@@ -1,3 +1,5 @@
+import ./song { Mark }
+
 test "a file has a song, islands and comments" {
   chart = read(
     "\u{feff}# a: comment\r\n~3 /\r\n\r\n! # more\r\n Vavaʻu :  / \u{a0}> / / # twice\r\nNiue:\r\n"
@@ -66,6 +68,43 @@ test "an island's name is its own, and fit for a sign" {
     line: 3,
     ..,
   }
+}
+
+// White space, and characters of several kinds that Unicode calls default ignorable.
+table Blank          | text: Str {
+  space              | " "
+  no_break_space     | "\u{a0}"
+  ideographic_space  | "\u{3000}"
+  soft_hyphen        | "\u{ad}"
+  grapheme_joiner    | "\u{34f}"
+  zero_width_space   | "\u{200b}"
+  hangul_filler      | "\u{3164}"
+  variation_selector | "\u{fe0f}"
+  byte_order_mark    | "\u{feff}"
+  tag                | "\u{e0041}"
+}
+
+fn spelled(blanks: [Blank]) -> Text { blanks.map(blank => blank.text).join("") }
+
+test "no line that begins with a mark is an island" (indent: [Blank], mark: Mark, rest: [Char]) {
+  tail = rest.filter(char => not is_line_break(char)).map(char => "{char}").join("")
+  chart = read("~\n{spelled(indent)}{mark.symbol}{tail}:") catch e {
+    expect e.line == 2
+    return
+  }
+
+  expect chart.islands.is_empty()  // The colon was in a comment.
+}
+
+test "a name can't begin with any of the five marks, and may have them later" {
+  message = `a name can't begin with a mark: ~ / \ ! or .`
+  marks = basic_plane().filter(char => {
+    _ = read("~\n{char}Fiji:") catch e { return e == Mistake { line: 2, column: 1, message } }
+    false
+  })
+
+  expect marks == `!./\~`.char_list()
+  for mark in marks { expect read("~\nSt{mark} Helena {mark}:").islands.size == 1 }
 }
 
 test "an island may name a color, which isn't part of its habit" {
