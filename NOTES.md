@@ -23,6 +23,8 @@ Choosing colors could give two islands the same one, which rule 3 forbids. Rule 
 11. A file that names no color gives the same score as it did before colors could be chosen.
 12. A run that exits with 0 has saved its own whole journey, and no run harms a folder that took its
     folder's place.
+13. Every line that I wrote is read as a line, and one that begins with a mark is never taken for an
+    island.
 
 ## Other rules
 - The same file always gives the same score and recording, and adding an island at the end changes

@@ -3,7 +3,7 @@ import unicode
 import ./habit { Habit }
 import ./notation { Cursor, Mistake }
 import ./palette { NamedColor }
-import ./song { Sound }
+import ./song { Mark, Sound }
 
 pub data Island { name: Text, color: NamedColor?, habit: Habit?, habit_as_written: Text }
 pub data Chart { song: List<Sound>, islands: List<Island> }
@@ -13,12 +13,32 @@ fn can_be_on_a_sign(char: Char) -> Bool {
   not char.is_unsafe_to_print() and Int(char) is not (0xfffe | 0xffff)
 }
 
+// A name is judged by this, though it's printed and drawn as it was written.
+fn what_shows(name: Str) -> Text {
+  var visible = ""
+  for char in name.chars {
+    if not unicode.is_default_ignorable(char) { visible.push_char(char) }
+  }
+
+  unicode.words(visible).join(" ")
+}
+
+fn begins_with_mark(name: Str) -> Bool {
+  first = what_shows(name).char_list().first()
+  Mark.all.any(mark => mark.symbol == first)
+}
+
 fn read_island(label: Str, habit_text: Str, line: Int, choosers: Map<NamedColor, Text>) -> Island {
   claim if succeeds and result.color is some(color) { not choosers.has(color) }
 
   name = unicode.trim(label)
   if name.is_empty() {
     fail Mistake { line, column: 1, message: "an island needs a name" }
+  }
+
+  // These are probably notes that have lost their line break, and they mustn't vanish into a name.
+  if begins_with_mark(name) {
+    fail Mistake { line, column: 1, message: `a name can't begin with a mark: ~ / \ ! or .` }
   }
 
   if not name.char_list().all(can_be_on_a_sign) {

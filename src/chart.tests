@@ -88,12 +88,12 @@ fn spelled(blanks: [Blank]) -> Text { blanks.map(blank => blank.text).join("") }
 
 test "no line that begins with a mark is an island" (indent: [Blank], mark: Mark, rest: [Char]) {
   tail = rest.filter(char => not is_line_break(char)).map(char => "{char}").join("")
-  chart = read("~\n{spelled(indent)}{mark.symbol}{tail}:") catch e {
+  islands = read("~\n{spelled(indent)}{mark.symbol}{tail}:").islands.size catch e {
     expect e.line == 2
-    return
+    0
   }
 
-  expect chart.islands.is_empty()  // The colon was in a comment.
+  expect islands == 0
 }
 
 test "a name can't begin with any of the five marks, and may have them later" {
