@@ -371,3 +371,42 @@ test "a line that begins with a mark isn't taken for an island" with scenarios {
 
   expect_mistake("~3 /4\n{lines}\n", "{line}:1: a name can't begin with a mark: ~ / \\ ! or .")
 }
+
+test "a name that looks like another singer's, or like none, is refused" with scenarios {
+  (islands, message) = each(
+    ("Fiji:\nHUMPBACK: / > / /", "3:1: the name HUMPBACK is taken by the whale"),
+    (
+      "Rapa Nui:\nFiji:\nrapa\u{a0}\u{200b} nui: / > / /",
+      "4:1: there's already an island named rapa\u{a0}\u{200b} nui",
+    ),
+    ("\u{200b} \u{2060}: / > / /", "2:1: an island needs a name"),
+  )
+
+  expect_mistake("~3 /4\n{islands}\n", message)
+}
+
+test "other names are accepted, and are printed and drawn as written" with scenarios {
+  text = """
+    ~3_ /4
+    St. Helena: ~3_ > ~3_
+    Humpback Rock: ~3_ / > a \\
+    Rapa Nui / Easter Island:
+    Kınalıada:
+    KINALIADA:
+    Bora\u{a0}Bo\u{200b}ra:
+    """
+  lines = """
+    Humpback: ~3_ /4
+    St. Helena: ~3__ /4
+    Humpback Rock: ~3__ \\4
+    Rapa Nui / Easter Island: ~3__ \\4
+    Kınalıada: ~3__ \\4
+    KINALIADA: ~3__ \\4
+    Bora\u{a0}Bo\u{200b}ra: ~3__ \\4
+    """
+  with_song(text, () => {
+    expect run_command("song out/.") == CommandResult { stdout: "{lines}\n" }
+    svg = read_file("out/score.svg") else panic("the score was saved")
+    expect looking.labels(svg, "name") == text.lines()[1..].map(line => "{line.cut(':').0}")
+  })
+}
