@@ -3,7 +3,7 @@ import unicode
 import ./habit { Habit }
 import ./notation { Cursor, Mistake }
 import ./palette { NamedColor }
-import ./song { Mark, Sound }
+import ./song { Mark, Sound, humpback_name }
 
 pub data Island { name: Text, color: NamedColor?, habit: Habit?, habit_as_written: Text }
 pub data Chart { song: List<Sound>, islands: List<Island> }
@@ -22,6 +22,9 @@ fn what_shows(name: Str) -> Text {
 
   unicode.words(visible).join(" ")
 }
+
+// Names with the same key count as one name.
+fn name_key(name: Str) -> Text { unicode.name_key(what_shows(name)) }
 
 fn begins_with_mark(name: Str) -> Bool {
   first = what_shows(name).char_list().first()
@@ -75,6 +78,16 @@ pub fn read(text: Str) -> Chart {
     }
   }
 
+  // Every singer has a name of its own.
+  claim if succeeds {
+    every at, island in result.islands {
+      not what_shows(island.name).is_empty()
+        and not begins_with_mark(island.name)
+        and name_key(island.name) != name_key(humpback_name)
+        and every west in 0..at { name_key(island.name) != name_key(result.islands[west].name) }
+    }
+  }
+
   var song = List<Sound>(), islands = List<Island>(), names = Set<Text>()
   var choosers = Map<NamedColor, Text>()
   for index, whole_line in with_plain_line_ends(text).lines() {
@@ -87,12 +100,12 @@ pub fn read(text: Str) -> Chart {
     (label, after_colon) = content.cut(':')
     if after_colon is some(habit_text) {
       island = read_island(label, habit_text, line, choosers)
-      name_key = unicode.name_key(island.name)
-      if names.has(name_key) {
+      key = unicode.name_key(island.name)
+      if names.has(key) {
         fail Mistake { line, column: 1, message: "there's already an island named {island.name}" }
       }
 
-      names.add(name_key)
+      names.add(key)
       if island.color is some(color) { choosers[color] = island.name }
       islands.push(island)
     } else if islands.is_empty() {

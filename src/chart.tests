@@ -71,17 +71,17 @@ test "an island's name is its own, and fit for a sign" {
 }
 
 // White space, and characters of several kinds that Unicode calls default ignorable.
-table Blank          | text: Str {
-  space              | " "
-  no_break_space     | "\u{a0}"
-  ideographic_space  | "\u{3000}"
-  soft_hyphen        | "\u{ad}"
-  grapheme_joiner    | "\u{34f}"
-  zero_width_space   | "\u{200b}"
-  hangul_filler      | "\u{3164}"
-  variation_selector | "\u{fe0f}"
-  byte_order_mark    | "\u{feff}"
-  tag                | "\u{e0041}"
+table Blank          | text: Str   | is_space: Bool {
+  space              | " "         | true
+  no_break_space     | "\u{a0}"    | true
+  ideographic_space  | "\u{3000}"  | true
+  soft_hyphen        | "\u{ad}"    | false
+  grapheme_joiner    | "\u{34f}"   | false
+  zero_width_space   | "\u{200b}"  | false
+  hangul_filler      | "\u{3164}"  | false
+  variation_selector | "\u{fe0f}"  | false
+  byte_order_mark    | "\u{feff}"  | false
+  tag                | "\u{e0041}" | false
 }
 
 fn spelled(blanks: [Blank]) -> Text { blanks.map(blank => blank.text).join("") }
@@ -105,6 +105,49 @@ test "a name can't begin with any of the five marks, and may have them later" {
 
   expect marks == `!./\~`.char_list()
   for mark in marks { expect read("~\nSt{mark} Helena {mark}:").islands.size == 1 }
+}
+
+test "a name of which nothing shows is no name" (blanks: [Blank]) {
+  expect read("~\n{spelled(blanks)}:") fails Mistake(mistake)
+    and mistake == Mistake { line: 2, column: 1, message: "an island needs a name" }
+}
+
+// Two halves of a name, with blanks before, between and after them.
+data Spelling { before: List<Blank>, between: List<Blank>, after: List<Blank> }
+
+fn Spelling.of(self, start: Str, end: Str) -> Text {
+  "{spelled(@before)}{start}{spelled(@between)}{end}{spelled(@after)}"
+}
+
+fn Spelling.is_two_words(self) -> Bool { @between.any(blank => blank.is_space) }
+
+test "a name is taken exactly when it shows as an earlier one does" (
+  first: Spelling,
+  second: Spelling,
+) {
+  names = [first.of("Rapa", "Nui"), "Fiji", second.of("rapa", "NUI")]
+  text = "~\n{names.join(":\n")}:"
+  if first.is_two_words() == second.is_two_words() {
+    expect read(text) fails Mistake { line: 4, column: 1, .. }
+  } else {
+    expect read(text).islands.map(island => island.name)
+      == names.map(name => "{unicode.trim(name)}")
+  }
+}
+
+test "a name is the humpback's exactly when it shows as Humpback" (spelling: Spelling) {
+  text = "~\n{spelling.of("hump", "BACK")}:"
+  if spelling.is_two_words() {
+    expect read(text).islands.size == 1
+  } else {
+    expect read(text) fails Mistake { line: 2, column: 1, .. }
+  }
+}
+
+test "an accent is the same however it's typed, and other look-alikes are different names" {
+  accented = "Nume{each("", "\u{34f}", "\u{200b}")}\u{301}a"
+  expect read("~\nNUMÉA:\n{accented}:") fails Mistake { line: 3, column: 1, .. }
+  expect read("~\nNuméa:\nNumea:\nNum\u{435}a:\nＮumea:").islands.size == 4
 }
 
 test "an island may name a color, which isn't part of its habit" {

@@ -1,7 +1,7 @@
 // Passes the song east, one island each season.
 import ./chart { Chart, Island }
 import ./palette { NamedColor }
-import ./song { Note, Singer, beats_in, humpback }
+import ./song { Note, Singer, beats_in, humpback, humpback_name }
 
 // A WAV file holds 4 GiB, which is a little more than this many beats, or 6.7 hours.
 pub const max_beats = 89_000
@@ -79,6 +79,11 @@ pub fn travel(chart: Chart) -> List<Version> {
       and every west, island in chart.islands { result[west + 1].chosen_color == island.color }
   }
 
+  claim if succeeds {
+    result[0].name == humpback_name
+      and every west, island in chart.islands { result[west + 1].name == island.name }
+  }
+
   // Each island learns from its western neighbor, by its own habit.
   claim if succeeds {
     every west, island in chart.islands {
@@ -113,7 +118,7 @@ pub fn travel(chart: Chart) -> List<Version> {
   }
 
   notes = chart.song.map(sound => Note { sound, author: humpback })
-  var versions: List<Version> = [Version { name: "Humpback", habit_as_written: "", notes }]
+  var versions: List<Version> = [Version { name: humpback_name, habit_as_written: "", notes }]
   var total_beats = versions[0].beats()
   proof beats_only_add_up(chart, 1, chart.islands.size + 1)
   if total_beats > max_beats { fail TooLong { name: versions[0].name } }

@@ -47,6 +47,7 @@ pub fn Sound.written(self) -> Text {
 pub type Singer = Size
 
 pub const humpback = 0
+pub const humpback_name = "Humpback"
 
 // The author is whoever last changed the note.
 pub data Note { sound: Sound, author: Singer }
