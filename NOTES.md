@@ -25,6 +25,7 @@ Choosing colors could give two islands the same one, which rule 3 forbids. Rule 
     folder's place.
 13. Every line that I wrote is read as a line, and one that begins with a mark is never taken for an
     island.
+14. Every singer has a name of its own, judged by what shows of it, as README.md says.
 
 ## Other rules
 - The same file always gives the same score and recording, and adding an island at the end changes
@@ -35,7 +36,8 @@ Choosing colors could give two islands the same one, which rule 3 forbids. Rule 
 - Color is all that there is to trace a note by, however long the chain.
 - The humpback sings first, from the far left. Its tune is the picture's masthead, with no puddle.
 - A song needs at least one sound. It needs no islands, and then it's heard in both ears.
-- Two islands can't share a name, whatever its case. A name can't hold `:`, `#` or a control character.
+- If a line has a mistake in its name and another after the colon, the name's is pointed out, unless
+  it's only that the name is taken.
 - A line ends with LF, CR LF, CR, a vertical tab, a form feed, U+0085, U+2028 or U+2029, wherever
   that stands. Each counts as one line break in a mistake's line number.
 - Giving a rest or a run of rests a pitch is a mistake, even through a letter, as in `.* > a3`.

@@ -42,6 +42,29 @@ The example sets out as the first line here, and reaches Rapa Nui as the second:
 A digit after a mark is its pitch, from 1 (low) to 9 (high), and is 5 if you leave it out. A note
 lasts one beat, and one more for each `_` after that.
 
+## Naming an island
+
+An island's name is what stands before the first colon on its line. It's printed and drawn as you
+wrote it, less any spaces at its ends, but it's judged by what shows. That leaves out the characters
+that Unicode calls default ignorable, such as a zero-width space or a soft hyphen. Then each stretch
+of white space counts as one space, and as none at the ends. Each of these is a mistake, which is
+pointed out at column 1:
+
+- **Nothing is left,** so the island has no name.
+- **It begins with a mark,** one of `~ / \ ! .`. So notes that have lost their line break can't
+  vanish into a name, and `// Fiji:` is refused, since only `#` starts a comment. Marks later in a
+  name are fine, as in `St. Helena`.
+- **It's taken,** by `Humpback` or an earlier island. Case is ignored, and so is whether an accented
+  letter was typed as one character or two.
+- **It can't go on a sign,** because it has a tab, a control character, a character that changes the
+  direction of text, U+FFFE or U+FFFF in it.
+
+A name can be of any length, but it can't hold `:`, `#` or a line break.
+
+Other look-alikes are different names. That goes for `Kınalıada` and `KINALIADA`, and for a Latin
+letter and its Cyrillic twin. A character that looks blank but is neither white space nor default
+ignorable, such as the empty Braille cell, counts as showing.
+
 ## Writing a habit
 
 Islands are listed from west to east. A habit is `what it hears > what it sings`. The island listens
@@ -122,9 +145,10 @@ else in a song or habit. Brackets before the colon are just part of the island's
 
 ### Proved
 
-These hold for every song and chain of islands. Reading the file is only tested, and that includes
-the colors' names and which heard note a letter, mark or `?` stands for. So are the last steps:
-drawing and painting the tubes, signs and puddles, making and mixing the samples, and printing.
+These hold for every song and chain of islands. Otherwise, reading the file is only tested, and that
+includes where its lines end, the colors' names and which heard note a letter, mark or `?` stands
+for. So are the last steps: drawing and painting the tubes, signs and puddles, making and mixing the
+samples, and printing.
 
 - **Changes.** Each island learns from its western neighbor, and one with no habit passes the song
   on untouched. A habit matches from left to right wherever it fits, with each run as long as it can
@@ -145,6 +169,10 @@ drawing and painting the tubes, signs and puddles, making and mixing the samples
   is given it, wherever it stands. Any other gets the color of its place, unless someone chose that.
   Choosing changes no note or author. Which color an island gets in a trade, and that each name has
   the right hex code, are only tested.
+- **Names.** In a file that's accepted, no two singers have the same name, the humpback included,
+  and no island's name is empty or begins with a mark, all judged by what shows. Working out what
+  shows, how it begins and which spellings are the same is only tested, and so is that every other
+  name is accepted.
 - **Score and sound follow the same notes, on the same beats.** A version has one tube for each
   note and no others, made from that note, its first beat and its author's color. Its voice goes
   from the first sound to the last without skipping or repeating anything, and sings each note on
@@ -175,7 +203,8 @@ drawing and painting the tubes, signs and puddles, making and mixing the samples
 - Random habits give the same notes and colors as a slow model that tries every choice.
 - The hardest journeys that we know of, with the longest phrases and habits that nearly match
   everywhere, are worked out in seconds. Their memory is only measured by hand.
-- Songs and habits read back as they were written, and mistakes are pointed out.
+- Songs and habits read back as they were written, and mistakes are pointed out. Each of Unicode's
+  line breaks ends a line, even in a comment.
 - A crash or a second run never leaves a score beside another song's recording. A full disk, or a
   run that's stopped while it records, leaves the last journey as it was.
 - Whenever its folder is replaced, a run saves its whole journey in the moved one and leaves the new

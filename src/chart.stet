@@ -33,9 +33,12 @@ fn begins_with_mark(name: Str) -> Bool {
 
 fn read_island(label: Str, habit_text: Str, line: Int, choosers: Map<NamedColor, Text>) -> Island {
   claim if succeeds and result.color is some(color) { not choosers.has(color) }
+  claim if succeeds {
+    not what_shows(result.name).is_empty() and not begins_with_mark(result.name)
+  }
 
   name = unicode.trim(label)
-  if name.is_empty() {
+  if what_shows(name).is_empty() {
     fail Mistake { line, column: 1, message: "an island needs a name" }
   }
 
@@ -95,12 +98,18 @@ pub fn read(text: Str) -> Chart {
       if earlier.color is some(color) { choosers.has(color) }
     }
 
+    invariant every earlier in islands { names.has(name_key(earlier.name)) }
+
     line = index + 1
     (content, _) = whole_line.cut('#')
     (label, after_colon) = content.cut(':')
     if after_colon is some(habit_text) {
       island = read_island(label, habit_text, line, choosers)
-      key = unicode.name_key(island.name)
+      key = name_key(island.name)
+      if key == name_key(humpback_name) {
+        fail Mistake { line, column: 1, message: "the name {island.name} is taken by the whale" }
+      }
+
       if names.has(key) {
         fail Mistake { line, column: 1, message: "there's already an island named {island.name}" }
       }
