@@ -1,10 +1,7 @@
 # Notes
 
 ## Open questions
-Choosing colors could give two islands the same one, which rule 3 forbids. Rule 3 is kept.
-1. What if an island chooses the color that another has by its place, as `[red]` does in a chain of
-   eight? The ticket says that the other is colored "as today". For now it trades with the chooser.
-2. May two islands choose the same color? For now the second choice is a mistake.
+None.
 
 ## Rules that must always hold
 1. What I see is what I hear: the score and the recording have the same notes, at the same pitches.

@@ -96,6 +96,12 @@ A note on the right can take a new pitch, as in `a9`, and then any of these twis
 | `'` | one beat long |
 | `<` | no different, but sings a run in reverse order. Two cancel |
 
+On the right, `_` always adds a beat, even to a note that was already held. So to leave a held note
+alone, sing it by its letter:
+
+    Fiji:  ~3_ > ~3_    # lengthens ~3_ to ~3__
+    Tonga: ~3_ > a      # leaves it as it was
+
 ### Runs and phrases
 
     Vanuatu: ! !* > a       # hears any string of clicks as one
