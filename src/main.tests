@@ -2,6 +2,7 @@
 import server/scenarios {
   CommandResult, check_concurrent, main_host, read_file, read_file_bytes, run_command, write_file,
 }
+import file_details
 import io
 import sim
 import ./listening
@@ -332,6 +333,34 @@ test "whenever its folder is replaced, a run finishes in the moved one" with sce
     for name in names { expect read_file("out/{name}") == "another run's {name}" }
     expect outcome == CommandResult { stdout: "Humpback: /3\n" }
     expect_just_the_journey_of("/3", "old")
+  })
+}
+
+test "whenever its folder is replaced, a run never takes a link for the new one's" with scenarios {
+  run_as_written()
+  with_song("/3", () => {
+    write_file("out/private", "the last score")
+    file_details.chmod("out/private", 0o600)
+    file_details.make_symlink("private", "out/score.svg")
+    write_file("new/public", "another run's")
+    file_details.make_symlink("public", "new/score.svg")
+
+    outcome = run_while_folder_is_replaced("song out")
+    expect io.list_names("out") == ["public", "score.svg"]
+    expect io.read_text("out/score.svg") == "another run's"
+    expect file_details.metadata("old/score.svg", follow: true)?.mode == 0o600
+    if outcome.exit_code == 0 {
+      expect read_file("old/score.svg") == looking.draw("/3")
+      expect read_file_bytes("old/journey.wav") == listening.record("/3")
+    } else {
+      expect outcome == CommandResult {
+        exit_code: 2,
+        stderr: "whalesong: the folder was moved during the run\n",
+      }
+
+      expect io.list_names("old") == ["private", "score.svg"]
+      expect io.read_text("old/score.svg") == "the last score"
+    }
   })
 }
 
