@@ -71,4 +71,5 @@ None.
 - A run's folder is the one at its path when it starts. If there's none, it's the one that the run
   makes or finds there once the song has traveled.
 - A link in an output's place is replaced, and the file that it led to lends its permissions. One
-  that leads to the song or out of the folder is refused.
+  that leads to the song is refused, and so is one that leaves the folder, even by a `..` that comes
+  back.

@@ -14,8 +14,9 @@ That prints every version, and saves two files in the folder, replacing any that
 - **journey.wav**, for headphones. The humpback starts in your left ear, and the last island ends
   in your right.
 
-If you move the folder during a run, the run finishes in the moved folder. If you remove it, the run
-fails. Either way, it changes nothing in a new folder of that name.
+If you move the folder during a run, the run finishes in the moved folder, unless it has yet to
+follow a link in one of those files' places. Then it fails, as it does if you remove the folder.
+Either way, it changes nothing in a new folder of that name.
 
 The example sets out as the first line here, and reaches Rapa Nui as the second:
 
@@ -214,7 +215,8 @@ samples, and printing.
 - A crash or a second run never leaves a score beside another song's recording. A full disk, or a
   run that's stopped while it records, leaves the last journey as it was.
 - Whenever its folder is replaced, a run saves its whole journey in the moved one and leaves the new
-  one alone, even while a second run records there.
+  one alone, even while a second run records there. If the last score is a link, the run may save
+  nothing and say so.
 
 `stet prove` checks the proofs, and `stet test --scripts` runs the tests. slow/largest.py, which you
 run by hand, tries the longest song and the longest chain.

@@ -17,19 +17,28 @@ data Options {
 Options is cli.Cli { song as "SONG", folder as "FOLDER" }
 
 data WouldOverwriteSong {}
+data FolderMoved {}
 
 fn is_song(song: io.Stat, folder: io.Folder, name: Str) -> Bool {
   folder.stat(name) is some(file) and file.is_same_file(song)
+}
+
+fn is_still_at(folder: io.Folder, path: Path) -> Bool {
+  io.stat(path) is some(there) and folder.stat() is some(held) and there.is_same_file(held)
 }
 
 // An open folder follows no link, so this returns the name in it that `name` leads to, or none for
 // a link to nothing.
 fn follow_link(folder: io.Folder, folder_path: Path, name: Str) -> Text? {
   if folder.stat(name)?.kind != :link { return name }
-  file_details.resolve_inside_text(folder_path, name, :follow) catch e {
-    if e.reason is :missing { return none }
-    fail folder.error(name, e.reason)
+  target: Text? = file_details.resolve_inside_text(folder_path, name, :follow) catch e {
+    if e.reason is not :missing { fail folder.error(name, e.reason) }
+    none
   }
+
+  // That went by the path, so it may have been another folder's link.
+  if not is_still_at(folder, folder_path) { fail FolderMoved {} }
+  target
 }
 
 fn protect(song: io.Stat, folder: io.Folder, folder_path: Path, name: Str) {
@@ -131,6 +140,7 @@ fn main() -> u8 {
       journey.TooLong(too_long) =>
         report(1, "at {too_long.name}, the journey outgrows the 6.7 hours that a WAV file can hold")
       WouldOverwriteSong(_) => report(2, "saving in that folder would overwrite the song")
+      FolderMoved(_) => report(2, "the folder was moved during the run")
       io.Error(error) => report(2, "{error}")
     }
   }

@@ -305,12 +305,12 @@ test "a folder may end in a dot, whether or not it exists yet" with scenarios {
 
 // Runs the command, and before one of its file operations moves out to old, and new to out. Each
 // operation is tried but the first, since until that one the run has no folder.
-fn run_while_folder_is_replaced(command: Str) -> CommandResult {
-  operation = each(2..=80)
+fn run_while_folder_is_replaced(command: Str, last_operation: Int = 80) -> CommandResult {
+  operation = each(2..=last_operation)
   (outcome, replaced) =
     sim.pause_at_file_operation(operation, 1m, () => run_command(command), _ => replace_folder())
 
-  if operation == 80 { expect replaced is none }  // So no operation was left out.
+  if operation == last_operation { expect replaced is none }  // So no operation was left out.
   if replaced is none { replace_folder() }
   outcome
 }
@@ -345,7 +345,7 @@ test "whenever its folder is replaced, a run never takes a link for the new one'
     write_file("new/public", "another run's")
     file_details.make_symlink("public", "new/score.svg")
 
-    outcome = run_while_folder_is_replaced("song out")
+    outcome = run_while_folder_is_replaced("song out", last_operation: 130)
     expect io.list_names("out") == ["public", "score.svg"]
     expect io.read_text("out/score.svg") == "another run's"
     expect file_details.metadata("old/score.svg", follow: true)?.mode == 0o600
