@@ -152,10 +152,10 @@ else in a song or habit. Brackets before the colon are just part of the island's
 
 ### Proved
 
-These hold for every song and chain of islands. Otherwise, reading the file is only tested, and that
-includes where its lines end, the colors' names and which heard note a letter, mark or `?` stands
-for. So are the last steps: drawing and painting the tubes, signs and puddles, making and mixing the
-samples, and printing.
+These hold for every song and chain of islands. Reading the file is only tested, apart from what's
+said here of names and chosen colors. That includes where its lines end, the colors' names and which
+heard note a letter, mark or `?` stands for. The last steps are only tested too: drawing and painting
+the tubes, signs and puddles, making and mixing the samples, and printing.
 
 - **Changes.** Each island learns from its western neighbor, and one with no habit passes the song
   on untouched. A habit matches from left to right wherever it fits, with each run as long as it can

@@ -336,7 +336,7 @@ test "whenever its folder is replaced, a run finishes in the moved one" with sce
   })
 }
 
-test "whenever its folder is replaced, a run never takes a link for the new one's" with scenarios {
+test "whenever its folder is replaced, a linked score lends its own permissions" with scenarios {
   run_as_written()
   with_song("/3", () => {
     write_file("out/private", "the last score")
