@@ -1,13 +1,12 @@
 // Helpers that listen to a finished WAV file.
-import ./chart
-import ./journey
 import ./recording
+import ./songs
 
 pub data Ears { left: List<F64>, right: List<F64> }
 
 pub fn record(text: Str) -> List<u8> {
   var bytes = List<u8>()
-  recording.write(journey.travel(chart.read(text)), piece => bytes.extend(piece))
+  recording.write(songs.journey_of(text), piece => bytes.extend(piece))
   bytes
 }
 

@@ -1,9 +1,9 @@
 // Helpers that look at a finished SVG file.
 import html
 import ./chart
-import ./journey
 import ./score
 import ./song { Mark, Note, Sound }
+import ./songs
 
 pub data Point { x: F64, y: F64 }
 
@@ -31,7 +31,7 @@ pub data Sign {
   tubes: List<Tube>,
 }
 
-pub fn draw(text: Str) -> Text { score.draw(journey.travel(chart.read(text))) }
+pub fn draw(text: Str) -> Text { score.draw(songs.journey_of(text)) }
 
 fn attribute(tag: html.Tag, name: Str) -> Text { tag.get(name) else panic("no {name} attribute") }
 fn number(text: Str) -> F64 { text.to_float() else panic("{text} isn't a number") }

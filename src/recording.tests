@@ -145,7 +145,7 @@ test "so is a recording with no islands, with silent ones, or with many" {
       ". ~3_ . !_ .",
       "~ . /\nA: ? >\nB: . >\nC:",
       "._ ~__ .\nA: ~ > .\nB: . > ~",
-      "!" + List.filled_by(40, at => "\n{at}: ? > a%+").join(""),
+      "!" + songs.islands_with("? > a%+", 40),
     )
   )
 }

@@ -14,7 +14,7 @@ test "each note has a tube, in the color of whoever last changed it" {
 }
 
 fn expect_to_read_back(text: Str) {
-  versions = journey.travel(chart.read(text))
+  versions = songs.journey_of(text)
   expect looking.read_back(text) == versions.map(version => version.notes)
 }
 
@@ -30,14 +30,14 @@ test "so does the example's, a long song's and a long chain's" {
   expect_to_read_back(songs.pacific)
   expect_to_read_back(songs.phrases)
   expect_to_read_back(growing_and_shrinking(40))
-  expect_to_read_back("/1 ~ !9" + List.filled_by(40, at => "\n{at}: (? ? > b a%").join(""))
+  expect_to_read_back("/1 ~ !9" + songs.islands_with("(? ? > b a%", 40))
 }
 
-test "Tonga stays red wherever it stands, and its notes can still be traced" {
-  var islands = List.filled_by(11, at => "{at}: (? ? > b a%")
+test "an island that chooses red is red wherever it stands, and its notes can still be traced" {
+  var habits: List<Text> = List.filled(12, "(? ? > b a%")
   place = each(0..=11)
-  islands.insert(place, "Tonga: [red] ?) > a a+")
-  text = "/1 ~ !9\n{islands.join("\n")}"
+  habits[place] = "[red] ?) > a a+"
+  text = "/1 ~ !9" + songs.islands(habits)
   all = signs(looking.draw(text))
   expect all.count(sign => sign.color == "#ff2b2b") == 1 and all[place + 1].color == "#ff2b2b"
   expect all[12].tubes.last()?.color == "#ff2b2b"
@@ -92,7 +92,7 @@ test "in any font, any name and its habit are apart and on their sign" (
   mishearing: songs.Mishearing,
 ) {
   island = Version { name, habit_as_written: mishearing.habit, notes: [] }
-  svg = draw(journey.travel(chart.read("~")) + [island])
+  svg = draw(songs.journey_of("~") + [island])
   frame = signs(svg)[1].frame else panic("an island has a frame")
   (name_start, name_width) = looking.label_places(svg, "name")[0]
   (habit_end, habit_width) = looking.label_places(svg, "habit")[0]
@@ -107,7 +107,7 @@ test "signs of one size stand further right as the song moves east" {
 }
 
 test "the first sign is in sight, even if the song grows very long" {
-  svg = looking.draw("/3 !7" + List.filled_by(8, at => "\n{at}: ? > a a%").join(""))
+  svg = looking.draw("/3 !7" + songs.islands_with("? > a a%", 8))
   expect signs(svg)[1].placement.x < 1600.0
 }
 
@@ -116,8 +116,7 @@ type Length = Int where 1 <= it <= 200
 test "scrolling down shows the whole of each sign, or the start of one that's too wide" (
   lengths: [Length; 4],
 ) {
-  var text = "!"
-  for at, beats in lengths { text.add("\n{at}: ! > !'{"_".repeat(beats - 1)}") }
+  text = "!" + songs.islands(lengths.map(beats => "! > !'{"_".repeat(beats - 1)}"))
   for sign in signs(looking.draw(text)) {
     frame = sign.frame else continue
     expect frame.bottom_right.x <= 1600.0 or frame.top_left.x <= 100.0
