@@ -99,5 +99,5 @@ test "every mark is heard as it's drawn, at every pitch" {
 }
 
 test "any short song is heard as it's drawn" (phrase: Phrase, mishearing: Mishearing) {
-  expect_agreement("{songs.marks(phrase)} /4\nA: {mishearing.habit}", 60.0)
+  expect_agreement("{songs.tune(phrase)} /4\nA: {mishearing.habit}", 60.0)
 }

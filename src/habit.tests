@@ -1,12 +1,11 @@
 import random
+import ./marks { read_habit, read_sounds, written }
 import ./model { Left, Right, Rule }
-import ./notation { Cursor }
 import ./song { Mark, Pitch }
 
 fn misheard(habit_text: Str, song_text: Str, max_notes: Size = 1000) -> List<Note>? {
-  var habit_line = Cursor(habit_text, 1), song_line = Cursor(song_text, 1)
-  habit = habit_line.habit() else panic("the test gives a habit")
-  habit.mishear(song_line.sounds().map(sound => Note { sound, author: 0 }), 1, max_notes)
+  habit = read_habit(habit_text) else panic("the test gives a habit")
+  habit.mishear(read_sounds(song_text).map(sound => Note { sound, author: 0 }), 1, max_notes)
 }
 
 // Returns the new version, with the island's own notes in brackets.
@@ -122,8 +121,6 @@ test "< does nothing to a single note, or to its color" {
 // Few pitches, so that equal notes are common.
 type LowPitch = Pitch where it <= 2
 
-fn written(sounds: [Sound]) -> Text { sounds.map(sound => sound.written()).join(" ") }
-
 fn own_notes(habit_text: Str, heard: [Sound]) -> Int {
   notes = misheard(habit_text, written(heard)) else panic("the test's song is short")
   notes.count(note => note.author == 1)
@@ -194,8 +191,7 @@ test "a habit sings the notes and colors that the slow model does" (seed: u64) {
   for _ in 0..100 {
     rule = random_rule(edit rng)
     taught = List.filled_by(rng.below(9), at => Note { sound: random_sound(edit rng), author: at })
-    var line = Cursor(rule.written(), 1)
-    habit = line.habit() else panic("a rule is never blank")
+    habit = read_habit(rule.written()) else panic("a rule is never blank")
     version = rule.mishear(taught, 99)
     expect habit.mishear(taught, 99, version.size) == version
     if version.size > 0 { expect habit.mishear(taught, 99, version.size - 1) is none }

@@ -1,4 +1,5 @@
 // The rules in README.md and NOTES.md, worked out slowly by trying every choice.
+import ./marks { digit }
 import ./song { Mark, Note, Pitch, Singer, Sound }
 
 // A sung note, and the heard note that it was made from.
@@ -60,8 +61,6 @@ pub data Right { symbol: Char, pitch: Pitch?, twists: Text }
 pub data Rule { opens: Bool, left: List<Left>, closes: Bool, right: List<Right> }
 
 fn Left.symbol(self) -> Char { @mark?.symbol else '?' }
-
-fn digit(pitch: Pitch?) -> Text { pitch.map(number => "{number}") else "" }
 
 fn only_if(is_wanted: Bool, text: Str) -> Str {
   if is_wanted { text } else { "" }

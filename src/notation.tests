@@ -1,14 +1,10 @@
-fn read_sounds(text: Str) -> List<Sound> {
-  var cursor = Cursor(text, 1)
-  cursor.sounds()
-}
+import ./marks { digit, read_habit, read_sounds, written }
 
 type FewBeats = Int where 1 <= it <= 6
 
 test "a song reads back as it was written" (parts: List<(Mark, Pitch, FewBeats)>, is_spaced: Bool) {
   sounds = parts.map(((mark, pitch, beats)) => Sound(mark, pitch, beats))
-  text = sounds.map(sound => sound.written()).join(if is_spaced { " " } else { "" })
-  expect read_sounds(text) == sounds
+  expect read_sounds(written(sounds, gap: if is_spaced { " " } else { "" })) == sounds
 }
 
 test "a bare mark is one beat at the middle pitch" {
@@ -31,11 +27,6 @@ test "a mistake in a song is pointed out" {
   expect read_sounds(".3") fails Mistake { column: 2, message: "a rest has no pitch", .. }
   expect read_sounds("~ é") fails Mistake { column: 3, .. }
   expect read_sounds("~_3") fails Mistake { column: 3, .. }
-}
-
-fn read_habit(text: Str) -> Habit? {
-  var cursor = Cursor(text, 1)
-  cursor.habit()
 }
 
 test "a blank habit is no habit" { expect read_habit("  ") is none }
@@ -146,10 +137,6 @@ test "a habit reads back as it was written" (
   }
 
   expect read_habit(text) == Habit { filters, must_open_phrase, must_close_phrase, echoes }
-}
-
-fn digit(pitch: Pitch?) -> Text {
-  if pitch is some(number) { "{number}" } else { "" }
 }
 
 fn inserted(text: Str, at: Int, char: Char) -> Text { "{text[..at]}{char}{text[at..]}" }

@@ -1,6 +1,7 @@
 // Songs and chains of islands for the tests to draw from, and helpers that write them out.
 import ./chart
 import ./journey { Version }
+import ./marks { written }
 import ./palette { NamedColor }
 import ./song { Mark, Pitch, Sound }
 
@@ -19,10 +20,8 @@ pub table Mishearing | habit: Str {
 pub type Phrase = List<(Mark, Pitch, Bool)> where it.size <= 4
 pub type Chain = List<Mishearing> where it.size <= 4
 
-pub fn marks(phrase: Phrase) -> Text {
-  phrase
-    .map(((mark, pitch, is_held)) => Sound(mark, pitch, if is_held { 2 } else { 1 }).written())
-    .join(" ")
+pub fn tune(phrase: Phrase) -> Text {
+  written(phrase.map(((mark, pitch, is_held)) => Sound(mark, pitch, if is_held { 2 } else { 1 })))
 }
 
 // Returns an island for each habit, numbered from 1, to put after a song. Each starts a new line.
@@ -34,7 +33,7 @@ pub fn islands_with(habit: Str, count: Size) -> Text { islands(List.filled(count
 
 // Returns a file whose song has at least one sound.
 pub fn file(opening: Phrase, ending: Phrase, chain: Chain) -> Text {
-  "{marks(opening)} /4 {marks(ending)}" + islands(chain.map(mishearing => "{mishearing.habit}"))
+  "{tune(opening)} /4 {tune(ending)}" + islands(chain.map(mishearing => "{mishearing.habit}"))
 }
 
 // Returns a file in which each island names the color that it wishes for, unless that's taken.
