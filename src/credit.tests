@@ -28,7 +28,7 @@ test "the colors are the best of all the ways to keep notes" (pitches: Heard, dr
   }))
 }
 
-test "so they are for every answer of two or four notes to three" {
+test "every answer of two or four notes to three heard ones has the slow model's colors" {
   var kinds = List<Sung>()
   for source in 0..3 {
     for is_high in [false, true] {

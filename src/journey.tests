@@ -64,7 +64,7 @@ test "a song that doubles forever is stopped at the island that overfills the WA
   expect journey_of("~" + songs.islands_with("? > a a", 100)) fails TooLong { name: "16" }
 }
 
-test "a phrase that doubles is stopped there too, whatever its islands listen for" {
+test "a phrase that doubles is stopped where it overfills the WAV, whatever islands listen for" {
   text = "~1 /2" + songs.islands_with("?* > a a", 13)
   near_miss = "Fiji: ?* ?* ?* ?* ?* ! > a\nTonga: (?*) > a< !\nSamoa: (?*) > a a\nNiue:"
   expect journey_of("{text}\n{near_miss}") fails TooLong { name: "Samoa" }

@@ -139,7 +139,7 @@ test "the example's recording is its score played back, and nothing else" {
   expect_the_score_and_nothing_else(songs.pacific)
 }
 
-test "so is a recording with no islands, with silent ones, or with many" {
+test "with no islands, silent ones or many, the recording is the score played back" {
   expect_the_score_and_nothing_else(
     each(
       ". ~3_ . !_ .",
@@ -150,7 +150,11 @@ test "so is a recording with no islands, with silent ones, or with many" {
   )
 }
 
-test "so is any short journey's" (opening: Phrase, ending: Phrase, chain: Chain) {
+test "any short journey's recording is its score played back, and nothing else" (
+  opening: Phrase,
+  ending: Phrase,
+  chain: Chain,
+) {
   set_time_limit(120s)
   expect_the_score_and_nothing_else(songs.file(opening, ending, chain))
 }

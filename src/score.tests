@@ -26,7 +26,7 @@ test "any score reads back as the notes that were sung" (
   expect_to_read_back(songs.file(opening, ending, chain))
 }
 
-test "so does the example's, a long song's and a long chain's" {
+test "the examples, a long song and a long chain read back from the score as they were sung" {
   expect_to_read_back(songs.pacific)
   expect_to_read_back(songs.phrases)
   expect_to_read_back(growing_and_shrinking(40))
