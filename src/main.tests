@@ -12,17 +12,36 @@ fn with_song(text: Str, scene: fn()) {
   scenarios.run(main, autostart: false, files: [("song", text)], scene)
 }
 
-test "each version is printed, and the journey is saved" with scenarios {
-  with_song("/3\nTonga: / > / /", () => {
-    expect run_command("song out") == CommandResult { stdout: "Humpback: /3\nTonga: /3 /3\n" }
-    expect read_file_bytes("out/journey.wav") == listening.record("/3\nTonga: / > / /")
-    expect read_file("out/score.svg") == looking.draw("/3\nTonga: / > / /")
-  })
-}
-
 fn expect_printed(text: Str, lines: Str) {
   with_song(text, () => {
     expect run_command("song out") == CommandResult { stdout: "{lines}\n" }
+  })
+}
+
+fn expect_mistake(text: Str, message: Str) {
+  with_song(text, () => {
+    expect run_command("song out")
+      == CommandResult { exit_code: 1, stderr: "whalesong: song:{message}\n" }
+  })
+}
+
+fn expect_just_the_journey_of(text: Str, folder: Path = "out") {
+  expect read_file("{folder}/score.svg") == looking.draw(text)
+  expect read_file_bytes("{folder}/journey.wav") == listening.record(text)
+  expect io.list_names(folder) == ["journey.wav", "score.svg"]
+}
+
+const earlier_song = "!7"
+
+fn save_earlier_journey() {
+  write_file("other", earlier_song)
+  expect run_command("other out").exit_code == 0
+}
+
+test "each version is printed, and the journey is saved" with scenarios {
+  with_song("/3\nTonga: / > / /", () => {
+    expect run_command("song out") == CommandResult { stdout: "Humpback: /3\nTonga: /3 /3\n" }
+    expect_just_the_journey_of("/3\nTonga: / > / /")
   })
 }
 
@@ -101,10 +120,7 @@ test "a star on the right and a pitch for a run of rests are reported" with scen
     ("~1 . . !3\nFiji: ~* .* > a b3", "2:18: a rest has no pitch"),
   )
 
-  with_song(text, () => {
-    expect run_command("song out")
-      == CommandResult { exit_code: 1, stderr: "whalesong: song:{message}\n" }
-  })
+  expect_mistake(text, message)
 }
 
 test "islands choose their colors" with scenarios {
@@ -172,19 +188,14 @@ test "a wrong color, and a mistake after a right one, are reported" with scenari
     ("Fiji: [red] / > / b", "2:19: 'b' is heard note 2, but this habit listens for 1 note"),
   )
 
-  with_song("~1 /2\n{islands}\n", () => {
-    expect run_command("song out")
-      == CommandResult { exit_code: 1, stderr: "whalesong: song:{message}\n" }
-  })
+  expect_mistake("~1 /2\n{islands}\n", message)
 }
 
 test "a mistake is reported with its place" with scenarios {
-  with_song("/3\nTonga: / /", () => {
-    expect run_command("song out") == CommandResult {
-      exit_code: 1,
-      stderr: "whalesong: song:2:11: expected '>', and then what the island sings instead, but found the end of the line\n",
-    }
-  })
+  expect_mistake(
+    "/3\nTonga: / /",
+    "2:11: expected '>', and then what the island sings instead, but found the end of the line",
+  )
 }
 
 test "a journey that's too long is refused" with scenarios {
@@ -217,29 +228,11 @@ test "the song is never overwritten" with scenarios {
 }
 
 test "a song that's refused leaves the last journey as it was" with scenarios {
-  with_song("/3", () => {
-    expect run_command("song out").exit_code == 0
-    write_file("song", each("/3 x", "~ ~\nA: ? > {"a".repeat(50_000)}"))
+  with_song(each("/3 x", "~ ~\nA: ? > {"a".repeat(50_000)}"), () => {
+    save_earlier_journey()
     expect run_command("song out").exit_code == 1
-    expect read_file_bytes("out/journey.wav") == listening.record("/3")
-    expect read_file("out/score.svg") == looking.draw("/3")
+    expect_just_the_journey_of(earlier_song)
   })
-}
-
-test "a full disk leaves the last score" with scenarios {
-  with_song("/3", () => {
-    write_file("other", "!7")
-    expect run_command("other out").exit_code == 0
-    main_host().edit_disk(disk => { disk.free_bytes = 0 })
-    expect run_command("song out").exit_code == 2
-    expect read_file("out/score.svg") is not none
-  })
-}
-
-fn expect_just_the_journey_of(text: Str, folder: Path = "out") {
-  expect read_file("{folder}/score.svg") == looking.draw(text)
-  expect read_file_bytes("{folder}/journey.wav") == listening.record(text)
-  expect io.list_names(folder) == ["journey.wav", "score.svg"]
 }
 
 test "wherever the room runs out, the folder has the last journey or the new one" with scenarios {
@@ -248,12 +241,11 @@ test "wherever the room runs out, the folder has the last journey or the new one
   (picture, sound) = (looking.draw(longer).size, listening.record(longer).size)
   room = each(0, picture / 2, picture, sound - 1, sound, sound + picture - 1, 2 * sound)
   with_song(longer, () => {
-    write_file("other", "!7")
-    expect run_command("other out").exit_code == 0
+    save_earlier_journey()
     main_host().edit_disk(disk => { disk.free_bytes = room })
     exit_code = run_command("song out").exit_code
     expect exit_code == if room < sound + picture { 2 } else { 0 }
-    expect_just_the_journey_of(if exit_code == 0 { longer } else { "!7" })
+    expect_just_the_journey_of(if exit_code == 0 { longer } else { earlier_song })
   })
 }
 
@@ -273,13 +265,12 @@ test "two runs into one folder leave one song's score and recording" with scenar
 
 test "whatever fails, a score never lies beside another song's recording" with scenarios {
   with_song("/3", () => {
-    write_file("other", "!7")
-    expect run_command("other out").exit_code == 0
+    save_earlier_journey()
     outcome = simulate(() => run_command("song out"))
     picture = read_file("out/score.svg")
     if outcome.exit_code == 0 { expect picture == looking.draw("/3") }
     if picture is not none {
-      text = if picture == looking.draw("/3") { "/3" } else { "!7" }
+      text = if picture == looking.draw("/3") { "/3" } else { earlier_song }
       expect picture == looking.draw(text)
       expect read_file_bytes("out/journey.wav") == listening.record(text)
     }
@@ -378,13 +369,6 @@ test "a vertical tab or a form feed ends a comment" with scenarios {
     "~3 # low\u{c}/4\u{b}Fiji: / > / / # twice\u{b}Tonga: ~ > ! # clicks\u{c}Samoa:\n",
     "Humpback: ~3 /4\nFiji: ~3 /4 /4\nTonga: !3 /4 /4\nSamoa: !3 /4 /4",
   )
-}
-
-fn expect_mistake(text: Str, message: Str) {
-  with_song(text, () => {
-    expect run_command("song out")
-      == CommandResult { exit_code: 1, stderr: "whalesong: song:{message}\n" }
-  })
 }
 
 test "a vertical tab or a form feed counts as a line" with scenarios {
