@@ -38,12 +38,62 @@ fn save_earlier_journey() {
   expect run_command("other out").exit_code == 0
 }
 
+// ---- The command
+
 test "each version is printed, and the journey is saved" with scenarios {
   with_song("/3\nTonga: / > / /", () => {
     expect run_command("song out") == CommandResult { stdout: "Humpback: /3\nTonga: /3 /3\n" }
     expect_just_the_journey_of("/3\nTonga: / > / /")
   })
 }
+
+test "a wrong argument is refused" with scenarios {
+  with_song("/3", () => {
+    expect run_command(each("song", "song out more", "song song")).exit_code == 2
+    expect read_file("song") == "/3"
+  })
+}
+
+test "a missing song is reported" with scenarios {
+  with_song("", () => {
+    expect run_command("other out")
+      == CommandResult { exit_code: 2, stderr: "whalesong: \"other\": no such file or folder\n" }
+  })
+}
+
+test "a journey that's too long is refused" with scenarios {
+  with_song("~{"_".repeat(50_000)}\nTonga:", () => {
+    expect run_command("song out") == CommandResult {
+      exit_code: 1,
+      stderr: "whalesong: at Tonga, the journey outgrows the 6.7 hours that a WAV file can hold\n",
+    }
+  })
+}
+
+// ---- Lines and mistakes
+
+test "a mistake is reported with its place" with scenarios {
+  expect_mistake(
+    "/3\nTonga: / /",
+    "2:11: expected '>', and then what the island sings instead, but found the end of the line",
+  )
+}
+
+test "a vertical tab or a form feed ends a comment" with scenarios {
+  expect_printed(
+    "~3 # low\u{c}/4\u{b}Fiji: / > / / # twice\u{b}Tonga: ~ > ! # clicks\u{c}Samoa:\n",
+    "Humpback: ~3 /4\nFiji: ~3 /4 /4\nTonga: !3 /4 /4\nSamoa: !3 /4 /4",
+  )
+}
+
+test "a vertical tab or a form feed counts as a line" with scenarios {
+  expect_mistake(
+    "~3 /4\u{c}Fiji:\u{b}Tonga: ~ > b\n",
+    "3:12: 'b' is heard note 2, but this habit listens for 1 note",
+  )
+}
+
+// ---- Habits
 
 test "phrases are sung backwards, and repeated" with scenarios {
   text = """
@@ -123,6 +173,8 @@ test "a star on the right and a pitch for a run of rests are reported" with scen
   expect_mistake(text, message)
 }
 
+// ---- Colors
+
 test "islands choose their colors" with scenarios {
   text = """
     ~3_ /4 /6 ~7_ . !6 \\5 ~2__
@@ -191,26 +243,70 @@ test "a wrong color, and a mistake after a right one, are reported" with scenari
   expect_mistake("~1 /2\n{islands}\n", message)
 }
 
-test "a mistake is reported with its place" with scenarios {
-  expect_mistake(
-    "/3\nTonga: / /",
-    "2:11: expected '>', and then what the island sings instead, but found the end of the line",
-  )
+// ---- Names
+
+test "a line that begins with a mark isn't taken for an island" with scenarios {
+  (lines, line) =
+    each(("!6 \\5 Fiji: / > / /", 2), ("!6 \\5 :", 2), ("Tonga: ~ > !\n  // Fiji: / > / /", 3))
+
+  expect_mistake("~3 /4\n{lines}\n", "{line}:1: a name can't begin with a mark: ~ / \\ ! or .")
 }
 
-test "a journey that's too long is refused" with scenarios {
-  with_song("~{"_".repeat(50_000)}\nTonga:", () => {
-    expect run_command("song out") == CommandResult {
-      exit_code: 1,
-      stderr: "whalesong: at Tonga, the journey outgrows the 6.7 hours that a WAV file can hold\n",
-    }
+test "a name that looks like another singer's, or like none, is refused" with scenarios {
+  (islands, message) = each(
+    ("Fiji:\nHUMPBACK: / > / /", "3:1: the name HUMPBACK is taken by the whale"),
+    (
+      "Rapa Nui:\nFiji:\nrapa\u{a0}\u{200b} nui: / > / /",
+      "4:1: there's already an island named rapa\u{a0}\u{200b} nui",
+    ),
+    ("\u{200b} \u{2060}: / > / /", "2:1: an island needs a name"),
+  )
+
+  expect_mistake("~3 /4\n{islands}\n", message)
+}
+
+test "other names are accepted, and are printed and drawn as written" with scenarios {
+  text = """
+    ~3_ /4
+    St. Helena: ~3_ > ~3_
+    Humpback Rock: ~3_ / > a \\
+    Rapa Nui / Easter Island:
+    Kınalıada:
+    KINALIADA:
+    Bora\u{a0}Bo\u{200b}ra:
+    """
+  lines = """
+    Humpback: ~3_ /4
+    St. Helena: ~3__ /4
+    Humpback Rock: ~3__ \\4
+    Rapa Nui / Easter Island: ~3__ \\4
+    Kınalıada: ~3__ \\4
+    KINALIADA: ~3__ \\4
+    Bora\u{a0}Bo\u{200b}ra: ~3__ \\4
+    """
+  with_song(text, () => {
+    expect run_command("song out/.") == CommandResult { stdout: "{lines}\n" }
+    svg = read_file("out/score.svg") else panic("the score was saved")
+    expect looking.labels(svg, "name") == text.lines()[1..].map(line => "{line.cut(':').0}")
   })
 }
 
-test "a missing song is reported" with scenarios {
-  with_song("", () => {
-    expect run_command("other out")
-      == CommandResult { exit_code: 2, stderr: "whalesong: \"other\": no such file or folder\n" }
+// ---- Saving
+
+test "a folder may end in a dot, whether or not it exists yet" with scenarios {
+  (folder, place) = each(
+    ("out/.", "out/"),
+    ("out/./.", "out/"),
+    ("out/new/.", "out/new/"),
+    ("/here/out/.", "out/"),
+    ("./.", ""),
+  )
+
+  with_song("/3", () => {
+    if each(false, true) { write_file("{place}score.svg", "the last score") }
+    expect run_command("song {folder}{each("/", "")}") == CommandResult { stdout: "Humpback: /3\n" }
+    expect read_file("{place}score.svg") == looking.draw("/3")
+    expect read_file_bytes("{place}journey.wav") == listening.record("/3")
   })
 }
 
@@ -249,20 +345,6 @@ test "wherever the room runs out, the folder has the last journey or the new one
   })
 }
 
-test "a wrong argument is refused" with scenarios {
-  with_song("/3", () => {
-    expect run_command(each("song", "song out more", "song song")).exit_code == 2
-    expect read_file("song") == "/3"
-  })
-}
-
-test "two runs into one folder leave one song's score and recording" with scenarios {
-  with_song("/3", () => {
-    write_file("other", "!7")
-    check_concurrent("song out", "other out")
-  })
-}
-
 test "whatever fails, a score never lies beside another song's recording" with scenarios {
   with_song("/3", () => {
     save_earlier_journey()
@@ -277,22 +359,14 @@ test "whatever fails, a score never lies beside another song's recording" with s
   })
 }
 
-test "a folder may end in a dot, whether or not it exists yet" with scenarios {
-  (folder, place) = each(
-    ("out/.", "out/"),
-    ("out/./.", "out/"),
-    ("out/new/.", "out/new/"),
-    ("/here/out/.", "out/"),
-    ("./.", ""),
-  )
-
+test "two runs into one folder leave one song's score and recording" with scenarios {
   with_song("/3", () => {
-    if each(false, true) { write_file("{place}score.svg", "the last score") }
-    expect run_command("song {folder}{each("/", "")}") == CommandResult { stdout: "Humpback: /3\n" }
-    expect read_file("{place}score.svg") == looking.draw("/3")
-    expect read_file_bytes("{place}journey.wav") == listening.record("/3")
+    write_file("other", "!7")
+    check_concurrent("song out", "other out")
   })
 }
+
+// ---- Saving while the folder is replaced
 
 // Runs the command, and before one of its file operations moves out to old, and new to out. Each
 // operation is tried but the first, since until that one the run has no folder.
@@ -361,65 +435,5 @@ test "a song that's moved along with the folder isn't overwritten" with scenario
     write_file("new/journey.wav", "another run's")
     expect run_while_folder_is_replaced("out/score.svg out").exit_code == 2
     expect read_file("old/score.svg") == "~"
-  })
-}
-
-test "a vertical tab or a form feed ends a comment" with scenarios {
-  expect_printed(
-    "~3 # low\u{c}/4\u{b}Fiji: / > / / # twice\u{b}Tonga: ~ > ! # clicks\u{c}Samoa:\n",
-    "Humpback: ~3 /4\nFiji: ~3 /4 /4\nTonga: !3 /4 /4\nSamoa: !3 /4 /4",
-  )
-}
-
-test "a vertical tab or a form feed counts as a line" with scenarios {
-  expect_mistake(
-    "~3 /4\u{c}Fiji:\u{b}Tonga: ~ > b\n",
-    "3:12: 'b' is heard note 2, but this habit listens for 1 note",
-  )
-}
-
-test "a line that begins with a mark isn't taken for an island" with scenarios {
-  (lines, line) =
-    each(("!6 \\5 Fiji: / > / /", 2), ("!6 \\5 :", 2), ("Tonga: ~ > !\n  // Fiji: / > / /", 3))
-
-  expect_mistake("~3 /4\n{lines}\n", "{line}:1: a name can't begin with a mark: ~ / \\ ! or .")
-}
-
-test "a name that looks like another singer's, or like none, is refused" with scenarios {
-  (islands, message) = each(
-    ("Fiji:\nHUMPBACK: / > / /", "3:1: the name HUMPBACK is taken by the whale"),
-    (
-      "Rapa Nui:\nFiji:\nrapa\u{a0}\u{200b} nui: / > / /",
-      "4:1: there's already an island named rapa\u{a0}\u{200b} nui",
-    ),
-    ("\u{200b} \u{2060}: / > / /", "2:1: an island needs a name"),
-  )
-
-  expect_mistake("~3 /4\n{islands}\n", message)
-}
-
-test "other names are accepted, and are printed and drawn as written" with scenarios {
-  text = """
-    ~3_ /4
-    St. Helena: ~3_ > ~3_
-    Humpback Rock: ~3_ / > a \\
-    Rapa Nui / Easter Island:
-    Kınalıada:
-    KINALIADA:
-    Bora\u{a0}Bo\u{200b}ra:
-    """
-  lines = """
-    Humpback: ~3_ /4
-    St. Helena: ~3__ /4
-    Humpback Rock: ~3__ \\4
-    Rapa Nui / Easter Island: ~3__ \\4
-    Kınalıada: ~3__ \\4
-    KINALIADA: ~3__ \\4
-    Bora\u{a0}Bo\u{200b}ra: ~3__ \\4
-    """
-  with_song(text, () => {
-    expect run_command("song out/.") == CommandResult { stdout: "{lines}\n" }
-    svg = read_file("out/score.svg") else panic("the score was saved")
-    expect looking.labels(svg, "name") == text.lines()[1..].map(line => "{line.cut(':').0}")
   })
 }
