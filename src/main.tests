@@ -93,6 +93,36 @@ test "a vertical tab or a form feed counts as a line" with scenarios {
   )
 }
 
+test "lines end in different ways, and the last needs no end" with scenarios {
+  expect_printed(
+    "~9_ /1\r\n\\9 # low\u{2028}Fiji: ? > a+% # up\rTonga: ? > a%+'_",
+    "Humpback: ~9_ /1 \\9\nFiji: ~1_ \\8 /1\nTonga: ~9_ /3_ \\9_",
+  )
+}
+
+test "a song of rests is refused, even if an island would give it a sound" with scenarios {
+  expect_mistake(
+    ". ._\nFiji: . > ~\n",
+    "1:1: expected a song, such as '~3_ /5 ! !', above the islands",
+  )
+}
+
+test "a line's leftmost mistake is reported, but a taken name comes last" with scenarios {
+  taken_color = "Fiji has already chosen red, and no two islands share a color"
+  bad_habit = "'b' is heard note 2, but this habit listens for 1 note"
+  (line, message) = each(
+    ("Rapa\tNui: [mauve]", "3:1: a name can't have a tab or a control character in it"),
+    ("/Rapa\tNui: [red]", `3:1: a name can't begin with a mark: ~ / \ ! or .`),
+    ("\u{200e}: [red]", "3:1: an island needs a name"),
+    ("Tonga: [red] / > b", "3:8: {taken_color}"),
+    ("FIJI: [red]", "3:7: {taken_color}"),
+    ("FIJI: / > b", "3:11: {bad_habit}"),
+    ("Humpback: / > b", "3:15: {bad_habit}"),
+  )
+
+  expect_mistake("~3 /4\nFiji: [red]\n{line}\n", message)
+}
+
 // ---- Habits
 
 test "phrases are sung backwards, and repeated" with scenarios {
@@ -159,6 +189,13 @@ test "runs can be dropped, and can be of rests" with scenarios {
     Niue: (silence)
     """
   expect_printed(text, lines)
+}
+
+test "a mark on the right finds its note by the mark alone, and ? by its place" with scenarios {
+  expect_printed(
+    "~3 ~5__ /2\n\tFiji\t: ~3 ~5 > ~5\nTonga: ~ / > ? ? ?+\n",
+    "Humpback: ~3 ~5__ /2\nFiji: ~5 /2\nTonga: ~5 /2 /3",
+  )
 }
 
 test "a star on the right and a pitch for a run of rests are reported" with scenarios {
@@ -243,6 +280,13 @@ test "a wrong color, and a mistake after a right one, are reported" with scenari
   expect_mistake("~1 /2\n{islands}\n", message)
 }
 
+test "a color that's chosen twice is reported with its first chooser" with scenarios {
+  expect_mistake(
+    "~3 /4\nFiji: [red]\nTonga:\nSamoa:  [red] ! >\n",
+    "4:9: Fiji has already chosen red, and no two islands share a color",
+  )
+}
+
 // ---- Names
 
 test "a line that begins with a mark isn't taken for an island" with scenarios {
@@ -263,6 +307,13 @@ test "a name that looks like another singer's, or like none, is refused" with sc
   )
 
   expect_mistake("~3 /4\n{islands}\n", message)
+}
+
+test "a name with a direction mark is refused, though the mark doesn't show" with scenarios {
+  expect_mistake(
+    "~3 /4\nFi\u{200e}ji:\n",
+    "2:1: a name can't have a tab or a control character in it",
+  )
 }
 
 test "other names are accepted, and are printed and drawn as written" with scenarios {
@@ -320,6 +371,33 @@ test "the song is never overwritten" with scenarios {
     }
 
     expect read_file(name) == "~"
+  })
+}
+
+test "a song with a draft's name can only be saved in another folder" with scenarios {
+  text = "~3 /4\nFiji: / > / /\n"
+  with_song("", () => {
+    write_file("out/score.svg.unfinished", text)
+    expect run_command("out/score.svg.unfinished out") == CommandResult {
+      exit_code: 2,
+      stderr: "whalesong: saving in that folder would overwrite the song\n",
+    }
+
+    expect io.list_names("out") == ["score.svg.unfinished"]
+    expect run_command("out/score.svg.unfinished elsewhere")
+      == CommandResult { stdout: "Humpback: ~3 /4\nFiji: ~3 /4 /4\n" }
+    expect read_file("out/score.svg.unfinished") == text
+    expect_just_the_journey_of(text, "elsewhere")
+  })
+}
+
+test "a link that leaves the folder is refused, even if it comes back" with scenarios {
+  with_song("/3", () => {
+    write_file("out/last", "the last score")
+    file_details.make_symlink("../out/last", "out/score.svg")
+    expect run_command("song out")
+      == CommandResult { exit_code: 2, stderr: "whalesong: \"out/score.svg\": access is denied\n" }
+    expect io.list_names("out") == ["last", "score.svg"]
   })
 }
 
