@@ -27,6 +27,12 @@ fn Cursor.upcoming(edit self) -> Char? {
   @peek()
 }
 
+// Skips any spaces, and returns the column of what comes after them.
+pub fn Cursor.upcoming_column(edit self) -> Int {
+  _ = @upcoming()
+  @first_column + @at
+}
+
 fn Cursor.accept(edit self, char: Char) -> Bool {
   if @peek() != char { return false }
   @at += 1
@@ -153,16 +159,11 @@ fn Cursor.echoes(edit self, filters: [Filter]) -> List<Echo> {
   echoes
 }
 
-// Reads a color's name in brackets, if a `[` comes next. `choosers` has the island that chose each
-// color that's already taken.
-pub fn Cursor.color(edit self, choosers: Map<NamedColor, Text>) -> NamedColor? {
+// Reads a color's name in brackets, if a `[` comes next.
+pub fn Cursor.color(edit self) -> NamedColor? {
   if @upcoming() != '[' { return none }
   (inside, after) = @rest()[1..].cut(']')
   if after is not none and NamedColor.from_name(inside) is some(color) {
-    if choosers.get(color) is some(island) {
-      fail @mistake("{island} has already chosen {color.name}, and no two islands share a color")
-    }
-
     @at += inside.char_count() + 2
     return color
   }
