@@ -14,38 +14,38 @@ spec fn worth(answer: [Sung], place: Int, at: Int) -> Int {
   answer.size + if answer[place].source == at { 2 } else { 1 }
 }
 
-// The most that can be kept, of the notes that are sung from `place` on and heard from `at` on.
-spec fn most(heard: [Note], answer: [Sung], place: Int, at: Int) -> Int {
+// The greatest worth that can be kept, of the notes sung from `place` on and heard from `at` on.
+spec fn best_worth(heard: [Note], answer: [Sung], place: Int, at: Int) -> Int {
   require 0 <= place and 0 <= at
   decreases answer.size - place + heard.size - at
   claim result >= 0
 
   if place >= answer.size or at >= heard.size { return 0 }
-  passing = max(most(heard, answer, place, at + 1), most(heard, answer, place + 1, at))
+  passing = max(best_worth(heard, answer, place, at + 1), best_worth(heard, answer, place + 1, at))
   if not may_be(heard, answer, place, at) { return passing }
-  max(passing, worth(answer, place, at) + most(heard, answer, place + 1, at + 1))
+  max(passing, worth(answer, place, at) + best_worth(heard, answer, place + 1, at + 1))
 }
 
-// The earliest heard note from `at` on that the sung note can be, with no less kept in all.
+// The earliest heard note from `at` on that the sung note can be, with no less worth in all.
 spec fn best_origin(heard: [Note], answer: [Sung], place: Int, at: Int) -> Int? {
   require 0 <= place < answer.size and 0 <= at
   decreases heard.size - at
   claim if result is some(from) {
     at <= from < heard.size
       and may_be(heard, answer, place, from)
-      and most(heard, answer, place, at)
-        == worth(answer, place, from) + most(heard, answer, place + 1, from + 1)
+      and best_worth(heard, answer, place, at)
+        == worth(answer, place, from) + best_worth(heard, answer, place + 1, from + 1)
   }
 
   claim if result is none {
-    most(heard, answer, place, at) == most(heard, answer, place + 1, at)
+    best_worth(heard, answer, place, at) == best_worth(heard, answer, place + 1, at)
   }
 
   if at >= heard.size { return none }
-  wanted = most(heard, answer, place, at)
-  keeping = worth(answer, place, at) + most(heard, answer, place + 1, at + 1)
+  wanted = best_worth(heard, answer, place, at)
+  keeping = worth(answer, place, at) + best_worth(heard, answer, place + 1, at + 1)
   if may_be(heard, answer, place, at) and keeping == wanted { return at }
-  if most(heard, answer, place, at + 1) < wanted { return none }
+  if best_worth(heard, answer, place, at + 1) < wanted { return none }
   best_origin(heard, answer, place, at + 1)
 }
 
@@ -79,7 +79,7 @@ spec fn Choices.are_best(self, heard: [Note], answer: [Sung], place: Int) -> Boo
       or (@steps.size > 0 and not answer[place].is_spelled_out and answer[place].source == @first))
     and (@first + @steps.size == heard.size
       or (not answer[place].is_spelled_out and answer[place].source < @first + @steps.size))
-    and @most == most(heard, answer, place, @first)
+    and @worth_from_first == best_worth(heard, answer, place, @first)
     and every offset, step in @steps { step == best_step(heard, answer, place, @first + offset) }
 }
 
@@ -89,7 +89,7 @@ proof fn nothing_to_be(heard: [Note], answer: [Sung], place: Int, end: Int) {
   require end >= heard.size or (not answer[place].is_spelled_out and answer[place].source < end)
   decreases heard.size - end
   claim every at in end..heard.size + 1 {
-    most(heard, answer, place, at) == most(heard, answer, place + 1, at)
+    best_worth(heard, answer, place, at) == best_worth(heard, answer, place + 1, at)
   }
 
   claim best_origin(heard, answer, place, end) is none
@@ -102,9 +102,9 @@ proof fn waits_for_source(heard: [Note], answer: [Sung], place: Int, at: Int, so
   require 0 <= place < answer.size and not answer[place].is_spelled_out
   require 0 <= at <= source and source == answer[place].source and source < heard.size
   decreases source - at
-  claim most(heard, answer, place, at) >= most(heard, answer, place, source)
+  claim best_worth(heard, answer, place, at) >= best_worth(heard, answer, place, source)
   claim best_origin(heard, answer, place, at)
-    == if most(heard, answer, place, at) == most(heard, answer, place, source) {
+    == if best_worth(heard, answer, place, at) == best_worth(heard, answer, place, source) {
       best_origin(heard, answer, place, source)
     } else {
       none
@@ -121,21 +121,21 @@ proof fn step_is_best(
   at: Size,
   wanted: Int,
 ) {
-  require choices.are_best(heard, answer, place) and wanted == most(heard, answer, place, at)
+  require choices.are_best(heard, answer, place) and wanted == best_worth(heard, answer, place, at)
   claim choices.step(at, wanted) == best_step(heard, answer, place, at)
 
   if at < choices.first { waits_for_source(heard, answer, place, at, choices.first) }
 }
 
-// What the first `places` sung notes keep.
-spec fn total(origins: [Size?], answer: [Sung], places: Int) -> Int {
+// The worth of what the first `places` sung notes keep.
+spec fn worth_so_far(origins: [Size?], answer: [Sung], places: Int) -> Int {
   require 0 <= places <= origins.size and places <= answer.size
   claim result
     == kept(origins[..places]) * (answer.size + 1) + kept_as_made(origins, answer, places)
 
   if places == 0 { return 0 }
   last = if origins[places - 1] is some(at) { worth(answer, places - 1, at) } else { 0 }
-  total(origins, answer, places - 1) + last
+  worth_so_far(origins, answer, places - 1) + last
 }
 
 spec fn is_chosen(origins: [Size?], heard: [Note], answer: [Sung]) -> Bool {
@@ -145,9 +145,9 @@ spec fn is_chosen(origins: [Size?], heard: [Note], answer: [Sung]) -> Bool {
 
 proof fn chosen_loses_nothing(origins: [Size?], heard: [Note], answer: [Sung], places: Int) {
   require is_chosen(origins, heard, answer) and 0 <= places <= answer.size
-  claim total(origins, answer, places)
-      + most(heard, answer, places, first_free(heard, answer, places))
-    == most(heard, answer, 0, 0)
+  claim worth_so_far(origins, answer, places)
+      + best_worth(heard, answer, places, first_free(heard, answer, places))
+    == best_worth(heard, answer, 0, 0)
 
   if places > 0 { chosen_loses_nothing(origins, heard, answer, places - 1) }
 }
@@ -160,25 +160,26 @@ spec fn keeps_from(origins: [Size?], place: Int, at: Int) -> Bool {
   }
 }
 
-// No fair choice keeps more from here on, and one that keeps as much doesn't keep this note sooner.
-proof fn none_keeps_more(other: [Size?], heard: [Note], answer: [Sung], place: Int, at: Int) {
+// No fair choice is worth more from here on, and one that's worth as much doesn't keep this note
+// sooner.
+proof fn none_is_worth_more(other: [Size?], heard: [Note], answer: [Sung], place: Int, at: Int) {
   require is_fair(other, heard, answer) and 0 <= place <= answer.size and 0 <= at <= heard.size
   require keeps_from(other, place, at)
   decreases answer.size - place + heard.size - at
-  claim total(other, answer, answer.size) - total(other, answer, place)
-    <= most(heard, answer, place, at)
+  claim worth_so_far(other, answer, answer.size) - worth_so_far(other, answer, place)
+    <= best_worth(heard, answer, place, at)
   claim if place < answer.size
       and other[place] is some(other_at)
-      and total(other, answer, answer.size) - total(other, answer, place)
-        == most(heard, answer, place, at) {
+      and worth_so_far(other, answer, answer.size) - worth_so_far(other, answer, place)
+        == best_worth(heard, answer, place, at) {
     best_origin(heard, answer, place, at) is some(from) and from <= other_at
   }
 
   if place == answer.size { return }
   match other[place] {
-    none => none_keeps_more(other, heard, answer, place + 1, at)
-    some(from) if from == at => none_keeps_more(other, heard, answer, place + 1, at + 1)
-    some(_) => none_keeps_more(other, heard, answer, place, at + 1)
+    none => none_is_worth_more(other, heard, answer, place + 1, at)
+    some(from) if from == at => none_is_worth_more(other, heard, answer, place + 1, at + 1)
+    some(_) => none_is_worth_more(other, heard, answer, place, at + 1)
   }
 }
 
@@ -191,10 +192,10 @@ proof fn ties_go_to_chosen(
   place: Int,
 ) {
   require is_chosen(origins, heard, answer) and is_fair(other, heard, answer) and other != origins
-  require total(other, answer, answer.size) == most(heard, answer, 0, 0)
+  require worth_so_far(other, answer, answer.size) == best_worth(heard, answer, 0, 0)
   require 0 <= place <= answer.size
     and every earlier in 0..place { origins[earlier] == other[earlier] }
-  require total(other, answer, place) == total(origins, answer, place)
+  require worth_so_far(other, answer, place) == worth_so_far(origins, answer, place)
   require keeps_from(other, place, first_free(heard, answer, place))
   decreases answer.size - place
   claim keeps_sooner(origins, other)
@@ -203,7 +204,7 @@ proof fn ties_go_to_chosen(
     ties_go_to_chosen(origins, other, heard, answer, place + 1)
   } else {
     chosen_loses_nothing(origins, heard, answer, place)
-    none_keeps_more(other, heard, answer, place, first_free(heard, answer, place))
+    none_is_worth_more(other, heard, answer, place, first_free(heard, answer, place))
   }
 }
 
@@ -212,8 +213,8 @@ proof fn none_is_as_good(origins: [Size?], other: [Size?], heard: [Note], answer
   claim is_better(origins, other, answer)
 
   chosen_loses_nothing(origins, heard, answer, answer.size)
-  none_keeps_more(other, heard, answer, 0, 0)
-  if total(other, answer, answer.size) == most(heard, answer, 0, 0) {
+  none_is_worth_more(other, heard, answer, 0, 0)
+  if worth_so_far(other, answer, answer.size) == best_worth(heard, answer, 0, 0) {
     ties_go_to_chosen(origins, other, heard, answer, 0)
   }
 }

@@ -63,7 +63,8 @@ spec fn is_better(origins: [Size?], other: [Size?], answer: [Sung]) -> Bool {
   keeps_sooner(origins, other)
 }
 
-// Keeping one more note is worth more than keeping them all as the very notes they were made from.
+// What it's worth to keep this note as the heard one at `at`. The weights make one more kept note
+// count for more than having all of them be the very notes that they were made from.
 fn Sung.worth_as(self, at: Size, answer_size: Size) -> Int {
   answer_size + if @source == at { 2 } else { 1 }
 }
@@ -72,30 +73,41 @@ fn Sung.worth_as(self, at: Size, answer_size: Size) -> Int {
 // to one that's kept, since a later sung note may still be it.
 type Step = keep | pass_heard | pass_sung
 
-// A sung note's best step for each heard note that it might be, from `first` on, and the most that
-// can be kept from there. A long phrase takes little room, as each of its notes has just one step.
-data Choices { first: Size, steps: List<Step>, most: Int }
+// A sung note's best step for each heard note that it might be, from `first` on, and the best worth
+// from there. A long phrase takes little room, as each of its notes has just one step.
+data Choices { first: Size, steps: List<Step>, worth_from_first: Int }
 
-// Returns the best step at any heard note, given that `wanted` is the most to be kept from there.
+// Returns the best step at any heard note, given that `wanted` is the best worth from there.
 fn Choices.step(self, at: Size, wanted: Int) -> Step {
   if at >= @first + @steps.size { return :pass_sung }
   if at >= @first { return @steps[at - @first] }
-  if @steps[0] is not :pass_sung and @most == wanted { :pass_heard } else { :pass_sung }
+  if @steps[0] is not :pass_sung and @worth_from_first == wanted { :pass_heard } else { :pass_sung }
 }
 
-// The most that can be kept of the sung notes from `place` on, from each heard note on. What's true
+// The best worth of the sung notes from `place` on, from each heard note on. What's true
 // of one heard note is carried back to those before it only when they're needed, since doing that
 // for each note of a phrase would take time in the square of its length.
-type Prospects { heard: [Note], answer: [Sung], place: Size, most: List<Int>, first_settled: Size }
-  claim @most.size == @heard.size + 1 and @first_settled <= @heard.size and @place <= @answer.size
-  claim every at in @first_settled..@most.size { @most[at] == most(@heard, @answer, @place, at) }
+type Prospects {
+  heard: [Note],
+  answer: [Sung],
+  place: Size,
+  worth_from: List<Int>,
+  first_settled: Size,
+}
+  claim @worth_from.size == @heard.size + 1
+    and @first_settled <= @heard.size
+    and @place <= @answer.size
+  claim every at in @first_settled..@worth_from.size {
+    @worth_from[at] == best_worth(@heard, @answer, @place, at)
+  }
   claim every at in 0..@first_settled {
-    most(@heard, @answer, @place, at) == max(@most[at], most(@heard, @answer, @place, at + 1))
+    best_worth(@heard, @answer, @place, at)
+      == max(@worth_from[at], best_worth(@heard, @answer, @place, at + 1))
   }
 
 fn Prospects.new(heard: [Note], answer: [Sung]) -> Prospects {
-  most = List.filled(heard.size + 1, 0)
-  Prospects { heard, answer, place: answer.size, most, first_settled: 0 }
+  worth_from = List.filled(heard.size + 1, 0)
+  Prospects { heard, answer, place: answer.size, worth_from, first_settled: 0 }
 }
 
 fn Prospects.settle(edit self, first: Size) {
@@ -103,7 +115,9 @@ fn Prospects.settle(edit self, first: Size) {
   claim @first_settled == first and @place == old @place
   claim @heard == old @heard and @answer == old @answer
 
-  for at in reverse first..@first_settled { @most[at] = max(@most[at], @most[at + 1]) }
+  for at in reverse first..@first_settled {
+    @worth_from[at] = max(@worth_from[at], @worth_from[at + 1])
+  }
 
   @first_settled = first
 }
@@ -121,33 +135,40 @@ fn Prospects.add_earlier(edit self) -> Choices {
   proof nothing_to_be(@heard, @answer, place, end)
 
   var steps = List.filled(end - first, Step.pass_sung), step = Step.pass_sung
-  var after = @most[end]
+  var after = @worth_from[end]
   for at in reverse first..end {
-    invariant every done in at..@most.size { @most[done] == most(@heard, @answer, place, done) }
+    invariant every done in at..@worth_from.size {
+      @worth_from[done] == best_worth(@heard, @answer, place, done)
+    }
 
-    // What the later sung notes could keep after this heard one, before that was overwritten.
-    invariant after == most(@heard, @answer, place + 1, at)
+    // The best worth of the later sung notes after this heard one, before that was overwritten.
+    invariant after == best_worth(@heard, @answer, place + 1, at)
     invariant step == best_step(@heard, @answer, place, at)
     invariant every done in at..end {
       steps[done - first] == best_step(@heard, @answer, place, done)
     }
 
     keeping = after + sung.worth_as(at, @answer.size)
-    after = @most[at]
-    best = max(@most[at], @most[at + 1])
+    after = @worth_from[at]
+    best = max(@worth_from[at], @worth_from[at + 1])
     if can_be(sung, @heard[at], at) and keeping >= best {
       step = :keep
-      @most[at] = keeping
+      @worth_from[at] = keeping
     } else {
-      step = if step is not :pass_sung and @most[at + 1] == best { :pass_heard } else { :pass_sung }
-      @most[at] = best
+      step = if step is not :pass_sung and @worth_from[at + 1] == best {
+        :pass_heard
+      } else {
+        :pass_sung
+      }
+
+      @worth_from[at] = best
     }
 
     steps[at - first] = step
   }
 
   @place = place
-  Choices { first, steps, most: @most[first] }
+  Choices { first, steps, worth_from_first: @worth_from[first] }
 }
 
 // For a habit that adds or drops notes, so that the places don't line up.
@@ -186,13 +207,14 @@ fn line_up(heard: [Note], answer: [Sung]) -> Origins {
   }
 
   prospects.settle(0)
-  var origins = List<Size?>(), at = 0, wanted = prospects.most[0]
+  var origins = List<Size?>(), at = 0, wanted = prospects.worth_from[0]
   for place, sung in answer {
     invariant every origin in origins {
       if origin is some(from) { from < at }
     }
 
-    invariant at == first_free(heard, answer, place) and wanted == most(heard, answer, place, at)
+    invariant at == first_free(heard, answer, place)
+      and wanted == best_worth(heard, answer, place, at)
 
     choices = plan[answer.size - 1 - place]
     spec first = at
