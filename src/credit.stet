@@ -94,7 +94,8 @@ pub spec fn credited(heard: [Note], answer: [Sung], island: Singer) -> [Note] {
 
 // Gives each note of an island's answer its author.
 pub fn attribute(heard: [Note], answer: [Sung], island: Singer) -> List<Note> {
-  claim result == credited(heard, answer, island)
+  // The rule: the notes are the answer's. Where the places line up, one that sounds the same keeps
+  // its author. Otherwise those that line_up keeps do. The rest are the island's.
   claim result.size == answer.size
     and every place, note in result { note.sound == answer[place].sound }
   claim if answer.size == heard.size {
@@ -109,10 +110,13 @@ pub fn attribute(heard: [Note], answer: [Sung], island: Singer) -> List<Note> {
     }
   }
 
-  claim every note in result { note.author == island or heard.has(note) }
+  // An independent check: nobody else is credited with a note more often than it was heard.
   claim every note: Note {
     note.author == island or result.count_of(note) <= heard.count_of(note)
   }
+
+  // A stepping stone: the rule as one value, which `Habit.rewritten` is built from.
+  claim result == credited(heard, answer, island)
 
   origins = origins_of(heard, answer)
   var notes = List<Note>()

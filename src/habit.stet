@@ -177,31 +177,34 @@ spec fn Habit.sings_note_for_note(self) -> Bool {
 // Listens from left to right, and never to the same note twice. Returns none if the new version
 // would have more than `max_notes`, before it has used much more memory than that.
 pub fn Habit.mishear(self, taught: [Note], island: Singer, max_notes: Size) -> List<Note>? {
+  // The rule: it sings what `rewritten` says, unless that's too long.
   claim if result is some(version) { version == @rewritten(taught, 0, island) }
   claim (result is none) == (@rewritten(taught, 0, island).size > max_notes)
 
-  // A note is either the island's own, or just as it was taught, author and all.
-  claim if result is some(version) {
-    every note in version { note.author == island or taught.has(note) }
-  }
-
-  // Nobody else is credited with more notes than they were before.
+  // Three independent checks, which don't go by `rewritten`. First, nobody else is credited with a
+  // note more often than they were before.
   claim if result is some(version) {
     every note: Note {
       note.author == island or version.count_of(note) <= taught.count_of(note)
     }
   }
 
-  // Where the notes line up, one that sounds the same keeps its author, and no other does.
+  // Second, where the notes line up, one that sounds the same keeps its author, and no other does.
   claim if result is some(version) and @sings_note_for_note() {
     version.size == taught.size and every place, note in version {
       note.author == if note.sound == taught[place].sound { taught[place].author } else { island }
     }
   }
 
-  // A song with nothing to trigger the habit is passed on untouched.
+  // Third, a song with nothing to trigger the habit is passed on untouched.
   claim if taught.size <= max_notes and every at in 0..taught.size { not @matches_at(taught, at) } {
     result is some(version) and version == taught
+  }
+
+  // A stepping stone, from the first check to those of `travel`: a note is either the island's own,
+  // or just as it was taught, author and all.
+  claim if result is some(version) {
+    every note in version { note.author == island or taught.has(note) }
   }
 
   run_starts = @run_starts(taught)

@@ -61,30 +61,17 @@ pub proof fn colors_change_no_note(one: Chart, other: Chart, singer: Int) {
 
 // Returns the humpback's version and then each island's.
 pub fn travel(chart: Chart) -> List<Version> {
-  // A journey is refused only if it has too many beats.
+  // The rule for length: a journey is refused exactly when it has too many beats.
   claim fails == (unlimited_beats(chart, chart.islands.size + 1) > 89_000)
 
+  // The rule for notes: the humpback sings the song, and each island learns from its western
+  // neighbor, by its own habit. One with no habit passes the song on untouched.
   claim if succeeds {
     result.size == chart.islands.size + 1
       and result[0].notes.map(note => note.sound) == chart.song
       and every note in result[0].notes { note.author == humpback }
   }
 
-  claim if succeeds {
-    every singer, version in result { version.notes == unlimited_version(chart, singer) }
-  }
-
-  claim if succeeds {
-    result[0].chosen_color is none
-      and every west, island in chart.islands { result[west + 1].chosen_color == island.color }
-  }
-
-  claim if succeeds {
-    result[0].name == humpback_name
-      and every west, island in chart.islands { result[west + 1].name == island.name }
-  }
-
-  // Each island learns from its western neighbor, by its own habit.
   claim if succeeds {
     every west, island in chart.islands {
       if island.habit is some(habit) {
@@ -99,7 +86,18 @@ pub fn travel(chart: Chart) -> List<Version> {
     }
   }
 
-  // A note wears the color of this island, or else is the neighbor's note, color and all.
+  // The rule for singers: each version has its own singer's name and chosen color.
+  claim if succeeds {
+    result[0].name == humpback_name
+      and every west, island in chart.islands { result[west + 1].name == island.name }
+  }
+
+  claim if succeeds {
+    result[0].chosen_color is none
+      and every west, island in chart.islands { result[west + 1].chosen_color == island.color }
+  }
+
+  // An independent check: a note is this island's own, or else the neighbor's, color and all.
   claim if succeeds {
     every west in 0..chart.islands.size {
       every note in result[west + 1].notes {
@@ -108,13 +106,19 @@ pub fn travel(chart: Chart) -> List<Version> {
     }
   }
 
-  // A note's color leads back to a singer who sang that very note, here or further west.
+  // Another: a note's color leads back to a singer who sang that very note, here or further west.
   claim if succeeds {
     every singer, version in result {
       every note in version.notes {
         note.author <= singer and result[note.author].notes.has(note)
       }
     }
+  }
+
+  // A stepping stone: these are the versions that the rule for length and `colors_change_no_note`
+  // speak of.
+  claim if succeeds {
+    every singer, version in result { version.notes == unlimited_version(chart, singer) }
   }
 
   notes = chart.song.map(sound => Note { sound, author: humpback })

@@ -1,8 +1,7 @@
 // Lines up an answer with the notes that were heard, when there are more or fewer of them.
 //
-// It's a weighted search for the longest common subsequence. Each note that's kept has a worth,
-// which is weighted so that the greatest total meets the first two rules of `is_better`. There are
-// two passes:
+// It's a search for the longest common subsequence, with weights. Each note that's kept has a
+// worth, such that the greatest total meets the first two rules of `is_better`. It has two passes:
 //
 // 1. Go backward through the sung notes. `Prospects` has the best worth that those seen so far can
 //    reach from each heard note. Each sung note updates it, and leaves its `Choices`, which are the
@@ -13,27 +12,18 @@ part of credit
 
 // Returns the heard note that each sung one still is, by the rules of `is_better`.
 fn line_up(heard: [Note], answer: [Sung]) -> Origins {
+  // The rule: the choice is fair, and better than any other that is. So none keeps more notes, and
+  // the island never gets one that it needn't have touched.
   claim is_fair(result, heard, answer)
-
-  // The island never gets a note that it needn't have touched.
-  claim every other: Origins {
-    if is_fair(other, heard, answer) { kept(other) <= kept(result) }
-  } by {
-    if is_fair(other, heard, answer) and other != result {
-      none_is_as_good(result, other, heard, answer)
-    }
-  }
-
-  // The rules leave no choice open.
   claim every other: Origins {
     if is_fair(other, heard, answer) and other != result { is_better(result, other, answer) }
   } by {
-    // best_credit.stet has the argument.
     if is_fair(other, heard, answer) and other != result {
       none_is_as_good(result, other, heard, answer)
     }
   }
 
+  // A stepping stone, for the rule's proof and for `credited`.
   claim every place, origin in result { origin == chosen(heard, answer, place) }
 
   // Backward, to find each sung note's choices. So the last note's are first in `plan`.
@@ -107,7 +97,7 @@ fn Choices.step(self, at: Size, wanted: Int) -> Step {
 
 // The best worth of the sung notes from `place` on, from each heard note on. What's true of one
 // heard note is carried back to those before it only when they're needed, since doing that for each
-// note of a phrase would take time in the square of its length. It has been, from `first_settled`.
+// note of a phrase would take time in the square of its length. `settle` does it.
 type Prospects {
   heard: [Note],
   answer: [Sung],
