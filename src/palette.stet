@@ -32,11 +32,21 @@ pub table NamedColor | rgb: Int {
 
 pub fn NamedColor.color(self) -> Color { from_rgb(@rgb) }
 
-// There's no room for more than about this many to look different, so it's not worth a long search.
+// There's no room for more than about this many to look different, so a new color is only compared
+// with the latest that many.
 const neighbors = 64
+
+// How many random colors are tried for a place. While there's room, a long search finds a gap among
+// the neighbors. After that it would gain little, and would make a chain of thousands slow. Neither
+// number is exact, but changing these or any_neon's would recolor scores that people already have.
+const candidates_while_there_is_room = 1000
+const candidates_once_crowded = 12
+
 const dimmest = 0.5  // The deepest blues stand out from the other colors, but not from the night.
 
-// There are more than a million of these, and a WAV has room for far fewer islands.
+// One channel is nearly full, which makes the color bright, and one is at most about half, which
+// keeps it far from white. The other, and their order, give the hue. That allows more than a
+// million colors, and a WAV has room for far fewer islands.
 fn any_neon(edit rng: random.Rng) -> Color {
   var channels = [rng.between(216, 255), rng.between(0, 255), rng.between(0, 130)]
   rng.shuffle(edit channels)
@@ -57,13 +67,14 @@ fn squared_distance(a: Look, b: Look) -> F64 {
     + (a.yellowness - b.yellowness).powi(2)
 }
 
-// Suggests a color that stands out from the latest ones.
-fn suggest(chosen: [Color], edit rng: random.Rng) -> Color {
-  if chosen.is_empty() { return from_rgb(ice_white) }
-  if NamedColor.all.get(chosen.size - 1) is some(named) { return named.color() }
+// Suggests a color for the next place, which stands out from the latest that were handed out.
+fn suggest(handed_out: [Color], edit rng: random.Rng) -> Color {
+  if handed_out.is_empty() { return from_rgb(ice_white) }
+  if NamedColor.all.get(handed_out.size - 1) is some(named) { return named.color() }
 
-  latest = chosen.last_items(neighbors).map(color => color.look())
-  candidates = if chosen.size <= neighbors { 1000 } else { 12 }
+  latest = handed_out.last_items(neighbors).map(color => color.look())
+  is_crowded = handed_out.size > neighbors
+  candidates = if is_crowded { candidates_once_crowded } else { candidates_while_there_is_room }
   var best = any_neon(edit rng), widest_gap = 0.0
   for _ in 0..candidates {
     color = any_neon(edit rng)
@@ -80,25 +91,26 @@ fn suggest(chosen: [Color], edit rng: random.Rng) -> Color {
   best
 }
 
-// Each place's color. Adding places to the end of a chain never changes the colors of those before.
-pub fn colors(count: Size) -> List<Color> {
+// Returns the color of each place in a chain, before any island has chosen. `worn` gives those that
+// are drawn. Adding places to the end never changes the colors of those before.
+pub fn place_colors(count: Size) -> List<Color> {
   claim result.size == count
   claim every a in 0..result.size {
     every b in 0..a { result[a] != result[b] }
   }
 
-  var chosen = List<Color>(), used = Set<Color>(), rng = random.new(52)
-  while chosen.size < count {
-    invariant every taken in chosen { used.has(taken) }
+  var handed_out = List<Color>(), used = Set<Color>(), rng = random.new(52)
+  while handed_out.size < count {
+    invariant every taken in handed_out { used.has(taken) }
 
-    color = suggest(chosen, edit rng)
+    color = suggest(handed_out, edit rng)
     if not used.has(color) {
       used.add(color)
-      chosen.push(color)
+      handed_out.push(color)
     }
   }
 
-  chosen
+  handed_out
 }
 
 // Returns what each singer wears, given what each chose. One that's wearing a color that another
@@ -118,13 +130,13 @@ pub fn worn(choices: [NamedColor?]) -> List<Color> {
   }
 
   // Anyone else has the color of their place, unless that was chosen.
-  claim every singer, by_place in colors(choices.size) {
+  claim every singer, by_place in place_colors(choices.size) {
     if choices[singer] is none and every choice in choices { choice?.color() != by_place } {
       result[singer] == by_place
     }
   }
 
-  var wearing = colors(choices.size)
+  var wearing = place_colors(choices.size)
   for singer, choice in choices {
     named = choice else continue
     if wearing.find(named.color()) is some(other) { wearing[other] = wearing[singer] }

@@ -10,7 +10,7 @@ fn seen(color: Color) -> (F64, F64, F64) {
 
 fn least_seen_difference(count: Size) -> F64 {
   var least = 1.0
-  all = colors(count)
+  all = place_colors(count)
   for at, color in all {
     for other in all[..at] { least = min(least, seen_difference(color, other)) }
   }
@@ -28,39 +28,39 @@ fn channel_difference(a: Color, b: Color) -> Int {
 }
 
 test "twenty singers are all easy to tell apart" {
-  twenty = colors(20)
+  twenty = place_colors(20)
   for at, color in twenty {
     expect twenty[..at].all(other => channel_difference(color, other) >= 60)
   }
 }
 
 test "the fourth island and the ninth aren't both green" {
-  ten = colors(10)
+  ten = place_colors(10)
   expect [ten[4], ten[9]].count(color => color.green > 200 and max(color.red, color.blue) < 110) < 2
 }
 
 test "each of sixty singers stands out from the night" {
-  expect colors(60).all(color => seen(color).0 >= 0.5)
+  expect place_colors(60).all(color => seen(color).0 >= 0.5)
 }
 
 test "a longer chain keeps its earlier colors, and has no two spelled alike" {
-  many = colors(3000)
-  expect many[..30] == colors(30)
+  many = place_colors(3000)
+  expect many[..30] == place_colors(30)
   expect Set.of(many.map(color => color.hex())).size == 3000
 }
 
-expect colors(2)[1].hex() == "#19e3ff"
+expect place_colors(2)[1].hex() == "#19e3ff"
 
 test "the eight names have the colors of the first eight islands" {
   expect NamedColor.all.map(named => "{named.name} {named.color().hex()}") == [
     "cyan #19e3ff", "pink #ff3d9a", "yellow #ffd91f", "green #3dff62", "violet #b45cff",
     "orange #ff7a1a", "blue #3d6dff", "red #ff2b2b",
   ]
-  expect colors(9)[1..] == NamedColor.all.map(named => named.color())
+  expect place_colors(9)[1..] == NamedColor.all.map(named => named.color())
 }
 
 test "an island whose color is chosen by another trades with it" {
-  [white, cyan, pink, yellow] = colors(4) else panic("four colors")
+  [white, cyan, pink, yellow] = place_colors(4) else panic("four colors")
   expect worn([none, none, none, :cyan]) == [white, yellow, pink, cyan]
   expect worn([none, :yellow, none, none]) == [white, yellow, pink, cyan]
   expect worn([none, :pink, :yellow, none]) == [white, pink, yellow, cyan]
@@ -82,7 +82,7 @@ fn choices_of(wishes: Wishes) -> List<NamedColor?> {
 
 test "choices are worn, no color is shared, and nobody changes without need" (wishes: Wishes) {
   choices = choices_of(wishes)
-  (by_place, wearing) = (colors(choices.size), worn(choices))
+  (by_place, wearing) = (place_colors(choices.size), worn(choices))
   taken = choices.filter_map(choice => choice?.color())
   expect Set.of(wearing).size == choices.size
   for singer, choice in choices {

@@ -10,7 +10,7 @@ import ./timeline
 import ./tubes
 
 const neon: Html = embed "neon.html"
-const whale_sign: Html = embed "whale.html"
+const whale_outline: Html = embed "whale.html"
 
 const usual_width = 1600.0  // A song that would be cramped in this gets a wider picture.
 const margin = 70.0
@@ -78,6 +78,15 @@ fn Layout.tune(self, singer: Singer) -> Html {
     """
 }
 
+// The whale is the humpback's sign, so it wears the same color as the humpback's notes.
+fn Layout.whale(self) -> Html {
+  """
+    <g class="whale" filter="url(#glow)" fill="none" stroke="{@colors[humpback].hex()}" stroke-width="4">
+    {whale_outline}</g>
+
+    """
+}
+
 fn Layout.masthead(self) -> Html {
   """
     <g filter="url(#glow)">
@@ -85,7 +94,7 @@ fn Layout.masthead(self) -> Html {
     <text class="name title" x="{margin}" y="116" stroke="#ff3d9a">How the Song Travels</text>
     </g>
     <text class="caption" x="{margin}" y="156">Each note wears the color of whoever last changed it. Each puddle shows what its island was taught.</text>
-    <g transform="translate({margin + 10.0} 300)">{whale_sign}</g>
+    <g transform="translate({margin + 10.0} 300)">{@whale()}</g>
     <g transform="translate({margin + whale_width} 300)">{@tune(humpback)}</g>
     """
 }
