@@ -1,36 +1,50 @@
 # How the Song Travels
 
-Write a whale tune and give each island one way of mishearing it. Each season the song moves one
+This command follows a whale's song across the ocean. You write a humpback's tune, name a chain of
+islands and give each one a habit, which is its way of mishearing. Each season the song moves one
 island east, mistakes included. You get a neon score and a recording of the journey.
 
+## A first journey
+
+This is examples/small.song:
+
+    # The song comes first, and then the islands from west to east.
+    ~3_ /4 /6 . ! ! \5 ~2__
+
+    Fiji:  / > / /         # sings every rise twice
+    Tonga: ? ?) > a% b%    # turns endings upside down
+    Samoa:                 # has no habit
+
+Build the program, and give it the song and a folder to save in:
+
     stet build
-    tmp/main examples/pacific.song tmp/pacific
+    tmp/main examples/small.song tmp/small
 
-That prints every version, and saves two files in the folder, replacing any that are there:
+It prints what each singer sings:
 
-- **score.svg**, for a browser. It has the humpback's tune at the top, and then a sign for each
+    Humpback: ~3_ /4 /6 . !5 !5 \5 ~2__
+    Fiji: ~3_ /4 /4 /6 /6 . !5 !5 \5 ~2__
+    Tonga: ~3_ /4 /4 \4 \4 . !5 !5 /5 ~8__
+    Samoa: ~3_ /4 /4 \4 \4 . !5 !5 /5 ~8__
+
+It also makes the folder if it has to, and saves two files there, replacing any of the same names:
+
+- Open **score.svg** in a browser. It has the humpback's tune at the top, and then a sign for each
   island, with the version that it was taught in the puddle below. A note wears the color of
   whoever last changed it.
-- **journey.wav**, for headphones. The humpback starts in your left ear, and the last island ends
+- Play **journey.wav** on headphones. The humpback starts in your left ear, and the last island ends
   in your right.
 
-If you move the folder during a run, the run finishes in the moved folder, unless it has yet to
-follow a link in one of those files' places. Then it fails, as it does if you remove the folder.
-Either way, it changes nothing in a new folder of that name.
-
-The example sets out as the first line here, and reaches Rapa Nui as the second:
+For a longer journey, try examples/pacific.song. It sets out as the first line here, and reaches
+Rapa Nui as the second:
 
     ~3_ /4 /6 ~7_ . !6 !6 \5 ~2__
     \3 ~1 ~8_ !9 /4 !1 \8_ \4 \3 ~1 /5 \8 /2 \9 /3 ~9__ . !1 !5 !9 !1 !5 !9 /5 \8 ~6 /9 \8 /2 \9 /3 ~9__
 
 ## Writing a song
 
-    # The song comes first, on as many lines as you like.
-    ~3_ /4 /6 . ! ! \5 ~2__
-
-    Fiji:  / > / /         # sings every rise twice
-    Tonga: ? ?) > a% b%    # turns endings upside down
-    Samoa:                 # has no habit
+The song comes first in the file, on as many lines as you like. A `#` starts a comment, which runs
+to the end of its line. Each note is one of these marks:
 
 | Mark | Sound |
 |-|-|
@@ -43,33 +57,11 @@ The example sets out as the first line here, and reaches Rapa Nui as the second:
 A digit after a mark is its pitch, from 1 (low) to 9 (high), and is 5 if you leave it out. A note
 lasts one beat, and one more for each `_` after that.
 
-## Naming an island
-
-An island's name is what stands before the first colon on its line. It's printed and drawn as you
-wrote it, less any spaces at its ends, but it's judged by what shows. That leaves out the characters
-that Unicode calls default ignorable, such as a zero-width space or a soft hyphen. Then each stretch
-of white space counts as one space, and as none at the ends. Each of these is a mistake, which is
-pointed out at column 1:
-
-- **Nothing is left,** so the island has no name.
-- **It begins with a mark,** one of `~ / \ ! .`. So notes that have lost their line break can't
-  vanish into a name, and `// Fiji:` is refused, since only `#` starts a comment. Marks later in a
-  name are fine, as in `St. Helena`.
-- **It's taken,** by `Humpback` or an earlier island. Case is ignored, and so is whether an accented
-  letter was typed as one character or two.
-- **It can't go on a sign,** because it has a tab, a control character, a character that changes the
-  direction of text, U+FFFE or U+FFFF in it.
-
-A name can be of any length, but it can't hold `:`, `#` or a line break.
-
-Other look-alikes are different names. That goes for `Kınalıada` and `KINALIADA`, and for a Latin
-letter and its Cyrillic twin. A character that looks blank but is neither white space nor default
-ignorable, such as the empty Braille cell, counts as showing.
-
 ## Writing a habit
 
-Islands are listed from west to east. A habit is `what it hears > what it sings`. The island listens
-from left to right, and never to the same note twice.
+Below the song, each island has a line with its name, a colon and its habit, if it has one. Islands
+are listed from west to east. A habit is `what it hears > what it sings`. The island listens from
+left to right, and never to the same note twice.
 
 | On the left | It listens for |
 |-|-|
@@ -121,12 +113,6 @@ note, and borrows from a run's last.
 
 examples/phrases.song is a journey whose islands all work on runs and phrases.
 
-### The limit
-
-All the versions together may have 89,000 beats, since a WAV file holds only 6.7 hours. Phrases get
-there quickly, as `?* > a a` doubles one on each island. The command exits with 1 for more than that
-or for a mistake in the song, and with 2 for a wrong argument or trouble with a file.
-
 ## Choosing a color
 
 An island's color comes from its place in the chain. To keep it the same wherever the island stands,
@@ -145,10 +131,63 @@ No two islands share a color, or you couldn't tell whose a note was. So choosing
 mistake, and an island whose place has a chosen color trades with the chooser. If Tonga is second
 and chooses red, the eighth island is pink. Every other island keeps the color of its place.
 
-Anything else in those brackets is a mistake. So is a `[` that isn't closed, or a bracket anywhere
-else in a song or habit. Brackets before the colon are just part of the island's name.
+## Exit codes
+
+| Code | What happened |
+|-|-|
+| 0 | The journey was saved. |
+| 1 | The song has a mistake, which is pointed out by line and column, or the journey is too long. |
+| 2 | An argument was wrong, or there was trouble with a file. |
+
+## The fine print
+
+NOTES.md has the rules that aren't given here, such as how versions overlap and what happens to links.
+
+### The longest journey
+
+All the versions together may have 89,000 beats, since a WAV file holds only 6.7 hours. Phrases get
+there quickly, as `?* > a a` doubles one on each island. A longer journey is refused.
+
+### Names
+
+An island's name is what stands before the first colon on its line. It's printed and drawn as you
+wrote it, less any spaces at its ends, but it's judged by what shows. That leaves out the characters
+that Unicode calls default ignorable, such as a zero-width space or a soft hyphen. Then each stretch
+of white space counts as one space, and as none at the ends. Each of these is a mistake, which is
+pointed out at column 1:
+
+- **Nothing is left,** so the island has no name.
+- **It begins with a mark,** one of `~ / \ ! .`. So notes that have lost their line break can't
+  vanish into a name, and `// Fiji:` is refused, since only `#` starts a comment. Marks later in a
+  name are fine, as in `St. Helena`.
+- **It's taken,** by `Humpback` or an earlier island. Case is ignored, and so is whether an accented
+  letter was typed as one character or two.
+- **It can't go on a sign,** because it has a tab, a control character, a character that changes the
+  direction of text, U+FFFE or U+FFFF in it. A direction mark is refused even though it doesn't
+  show.
+
+A name can be of any length, but it can't hold `:`, `#` or a line break.
+
+Other look-alikes are different names. That goes for `Kınalıada` and `KINALIADA`, and for a Latin
+letter and its Cyrillic twin. A character that looks blank but is neither white space nor default
+ignorable, such as the empty Braille cell, counts as showing.
+
+### Brackets
+
+Anything but a color's name in the brackets after the colon is a mistake. So is a `[` that isn't
+closed, or a bracket anywhere else in a song or habit. Brackets before the colon are just part of
+the island's name.
+
+### Moving the folder
+
+If you move the folder during a run, the run finishes in the moved folder, unless it has yet to
+follow a link in the place of score.svg or journey.wav. Then it fails, as it does if you remove the
+folder. Either way, it changes nothing in a new folder of that name.
 
 ## What's proved, and what's tested
+
+A rule that's proved has been checked by the compiler for every possible input. One that's tested
+has only been tried on some.
 
 ### Proved
 

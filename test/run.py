@@ -7,6 +7,7 @@ import hashlib
 import os
 import subprocess
 import tempfile
+import textwrap
 import time
 import wave
 from pathlib import Path
@@ -74,7 +75,17 @@ def check(*cases):
 # ---- What's saved
 
 @check()
-def the_first_example_has_its_islands_and_its_length():
+def the_readme_shows_the_small_example_and_what_it_prints():
+    song = PROJECT / "examples/small.song"
+    readme = (PROJECT / "README.md").read_text(encoding="utf-8")
+    result = run(song)
+    assert result.returncode == 0, result
+    for block in [song.read_text(encoding="utf-8"), result.stdout]:
+        assert "\n\n" + textwrap.indent(block, "    ") + "\n" in readme, block
+
+
+@check()
+def the_pacific_example_has_its_islands_and_its_length():
     seconds = travel(PROJECT / "examples/pacific.song")
     names = labels("name")
     assert names == ["Grande Terre", "Tonga", "Samoa", "Niue", "Rarotonga", "Moorea", "Rapa Nui"], names
